@@ -1,5 +1,6 @@
 // The phrasebook: every line that a poem can hold besides the writer's statements. It's closed, so
 // that the program knows what each line does to its neighbors.
+import unicode
 
 // What a phrase does to the statement that's read after it.
 pub type Role =
@@ -56,3 +57,12 @@ pub fn with_role(role: Role) -> List<Phrase> {
 }
 
 test "every role has a choice of phrases" { expect with_role(each(Role.all)).size >= 3 }
+
+// The words of a text in lower case, without the punctuation around them.
+pub fn bare_words(text: Str) -> List<Text> {
+  unicode.words(text)
+    .map(word => unicode.lower(unicode.trim_where(word, unicode.is_punctuation_or_symbol)))
+    .filter(word => not word.is_empty())
+}
+
+expect bare_words(" “Don't,” — SHE said.") == ["don't", "she", "said"]

@@ -1,0 +1,102 @@
+// The writer's plain statements, and who believes them.
+import unicode
+import ./phrases { Phrase, bare_words }
+
+// The complainer reads downward, and the admirer reads upward.
+pub type Direction = downward | upward
+
+pub type Believers = down | up | both | neither
+
+pub table is_believed(believers: Believers, direction: Direction) -> Bool {
+  :down or :both | :downward => true
+  :up or :both   | :upward   => true
+  _              | _         => false
+}
+
+// The words are as they'd be written in the middle of a sentence.
+pub data Statement { words: Text, believers: Believers }
+
+pub fn Statement.is_believed(self, direction: Direction) -> Bool {
+  is_believed(@believers, direction)
+}
+
+pub fn Statement.has_words_of(self, other: Statement) -> Bool {
+  unicode.equals_no_case(@words, other.words)
+}
+
+// Why some words can't follow "it is untrue that", or can't end a poem.
+pub table NotPlain  | message: Str {
+  no_words          | "A statement needs some words, as in: she steals my apples"
+  unprintable       | "That has a character that I can't print."
+  question          | "I can't deny a question. Please make it a statement."
+  several_sentences | "One sentence at a time, please: a denial only reaches the first."
+  leans_back        | "That begins with a connective. Please leave the joining to me."
+  dangles           | "That ends on a connective, so a reading could be left dangling."
+}
+
+// "That", "so" and "yet" aren't here, since they can end a sentence: "I told her so".
+const conjunctions: List<Text> = [
+  "and", "but", "or", "nor", "because", "although", "unless", "whereas", "if", "whether",
+]
+
+const abbreviations: List<Text> = ["mr", "mrs", "ms", "mx", "dr", "prof", "rev", "st", "no"]
+
+// First words that are surely not names, and so lose their capital in the middle of a sentence.
+const common_openers: List<Text> = [
+  "she", "her", "hers", "he", "his", "it", "its", "we", "our", "they", "their", "you", "your", "my",
+  "the", "a", "an", "this", "that", "these", "those", "there", "no", "nobody", "nothing", "none",
+  "every", "everyone", "everybody", "everything", "each", "all", "some", "someone", "something",
+  "in", "on", "at", "when", "if",
+]
+
+// Tidies what the writer typed into a statement's words.
+pub fn parse_words(typed: Str) -> Text {
+  spaced = unicode.words(typed).join(" ")
+  if spaced.char_list().any(c => c.is_unsafe_to_print()) { fail NotPlain.unprintable }
+
+  words = without_final_marks(spaced)
+  bare = bare_words(words)
+  [first, ..] = bare else fail NotPlain.no_words
+  if words.ends_with("?") { fail NotPlain.question }
+  if has_sentence_break(words) { fail NotPlain.several_sentences }
+  if first is "and" | "but" | "or" | "nor" | "yet" { fail NotPlain.leans_back }
+  if ends_unfinished(bare) { fail NotPlain.dangles }
+
+  with_ordinary_opening(words)
+}
+
+fn without_final_marks(text: Str) -> Str {
+  unicode.split_suffix_where(text, c => " .!,;:…-–—".char_list().has(c)).0
+}
+
+fn has_sentence_break(text: Str) -> Bool {
+  words = unicode.words(text)
+  words.first_items(max(words.size - 1, 0)).any(word => ends_sentence(word))
+}
+
+fn ends_sentence(word: Str) -> Bool {
+  stem = word.strip_suffix(".") else return word.last_bytes(1) is "!" | "?" | ";"
+  is_initial = stem.char_count() == 1 or stem.has('.')  // as in "J." and "a.m."
+  not is_initial and not abbreviations.has(unicode.lower(stem))
+}
+
+fn ends_unfinished(bare: [Text]) -> Bool {
+  ending = " " + bare.join(" ")
+  conjunctions.any(word => ending.ends_with(" {word}"))
+    or Phrase.all.any(phrase => is_left_open(phrase, bare))
+}
+
+// Most phrases can end a sentence ("she is vain, I suspect"), unless they're all that there is.
+fn is_left_open(phrase: Phrase, bare: [Text]) -> Bool {
+  words = bare_words(phrase.words)
+  bare == words or (phrase.words.ends_with(" that") and bare.last_items(words.size) == words)
+}
+
+fn with_ordinary_opening(words: Str) -> Text {
+  (opener, rest) = unicode.split_prefix_where(words, unicode.is_letter)
+  lowered = unicode.lower(opener)
+  if lowered == "i" { return "I{rest}" }
+
+  is_shouted = opener.size > 1 and opener == unicode.upper(opener)
+  if common_openers.has(lowered) and not is_shouted { "{lowered}{rest}" } else { words }
+}

@@ -1,0 +1,43 @@
+test "each side believes its own statements and the shared ones" {
+  expect Believers.all.filter(who => is_believed(who, :downward)) == [:down, :both]
+  expect Believers.all.filter(who => is_believed(who, :upward)) == [:up, :both]
+}
+
+test "a statement is stored as it would be written in the middle of a sentence" {
+  expect parse_words("  She steals \t my apples. ") == "she steals my apples"
+  expect parse_words("She's kind!") == "she's kind"
+  expect parse_words("i'm fond of her…") == "I'm fond of her"
+}
+
+test "names, shouts and abbreviations are kept" {
+  words = each(
+    "Margaret sings",
+    "Mrs. J. Lee mows at 6 a.m. on Sundays",
+    "SHE SHOUTS",
+    "Éloïse calls me “dear”",
+  )
+  expect parse_words(words) == words
+}
+
+test "words that can end a sentence aren't taken for connectives" {
+  words = each("I told her so", "she knows that", "she is vain, I suspect", "she stole my land")
+  expect parse_words(words) == words
+}
+
+test "what a denial couldn't attach to is refused" {
+  expect parse_words(each("", " ... ", "***")) fails :no_words
+  expect parse_words("she \u{1b}[2J sings") fails :unprintable
+  expect parse_words(each("is she kind?", "is she kind?!")) fails :question
+  expect parse_words(each("She sings. She dances.", "she sings; I weep")) fails :several_sentences
+  expect parse_words("But she sings") fails :leans_back
+}
+
+test "a statement that would dangle is refused" {
+  words = each("she sings and", "she sings, BUT...", "I say it is untrue that", "The truth is")
+  expect parse_words(words) fails :dangles
+}
+
+test "tidy words stay as they are" (typed: Text) {
+  words = parse_words(typed) catch _ { return }
+  expect parse_words(words) == words
+}
