@@ -1,0 +1,74 @@
+// A poem is stored once, and read in two directions.
+import ./grammar { Stance, follow }
+import ./phrases { Phrase }
+import ./statements { Direction, Statement }
+
+pub type Line = statement(Statement) | phrase(Phrase)
+
+pub fn Line.words(self) -> Text {
+  match self {
+    :statement(statement) => statement.words
+    :phrase(phrase) => phrase.words
+  }
+}
+
+// A gap holds the phrases between two statements, or at an end. Gap n is just above statement n.
+pub type Poem {
+  pub readonly statements: List<Statement> = [],
+  pub readonly gaps: List<List<Phrase>> = [[]],
+}
+  claim @gaps.size == @statements.size + 1
+
+pub fn Poem.empty() -> Poem { Poem {} }
+
+pub fn Poem.of(lines: [Line]) -> Poem {
+  var statements = List<Statement>(), gaps = List<List<Phrase>>(), gap = List<Phrase>()
+  for line in lines {
+    match line {
+      :phrase(phrase) => gap.push(phrase)
+      :statement(statement) => {
+        gaps.push(replace(edit gap, []))
+        statements.push(statement)
+      }
+    }
+  }
+
+  gaps.push(gap)
+  Poem { statements, gaps }
+}
+
+// The lines from top to bottom.
+pub fn Poem.lines(self) -> List<Line> {
+  var lines = List<Line>()
+  for at, gap in @gaps {
+    for phrase in gap { lines.push(:phrase(phrase)) }
+    if at < @statements.size { lines.push(:statement(@statements[at])) }
+  }
+
+  lines
+}
+
+// A gap's phrases, in the order that they're read.
+pub fn Poem.run(self, gap: Size, direction: Direction) -> List<Phrase> {
+  require gap < @gaps.size
+
+  match direction {
+    :downward => @gaps[gap]
+    :upward => @gaps[gap].reversed()
+  }
+}
+
+// The statement that's read after a gap, or none if the reading ends there.
+pub fn Poem.statement_after(self, gap: Size, direction: Direction) -> read Statement? {
+  match direction {
+    :downward => @statements.get(gap)
+    :upward => @statements.get(gap - 1)
+  }
+}
+
+// What a speaker does with the statement after a gap. It's none if the gap makes no sense.
+pub fn Poem.stance(self, gap: Size, direction: Direction) -> Stance? {
+  require gap < @gaps.size
+
+  follow(@run(gap, direction)).stance()
+}
