@@ -72,3 +72,9 @@ pub fn Poem.stance(self, gap: Size, direction: Direction) -> Stance? {
 
   follow(@run(gap, direction)).stance()
 }
+
+pub fn Poem.set_gap(edit self, gap: Size, take run: List<Phrase>) {
+  require gap < @gaps.size
+
+  @gaps[gap] = run
+}

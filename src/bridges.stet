@@ -1,0 +1,66 @@
+// Words one gap so that it serves both readings.
+import random
+import ./flags { Need, meets }
+import ./phrases { Phrase, Role }
+import ./poems { Poem }
+
+// Chooses phrases, and remembers which ones the poem has, so as not to repeat itself.
+pub type Palette { uses: Map<Phrase, Int>, rng: random.Rng }
+
+pub fn Palette.new(poem: Poem, seed: Int) -> Palette {
+  var uses = Map<Phrase, Int>()
+  for gap in poem.gaps {
+    for phrase in gap { uses.increment(phrase) }
+  }
+
+  Palette { uses, rng: random.new(seed) }
+}
+
+fn Palette.uses_of(self, phrase: Phrase) -> Int { @uses.get(phrase) else 0 }
+
+// A role's turn comes round once in this many. A poem that was half doubts would have no bite.
+table spacing(role: Role) -> Int {
+  :doubt => 4
+  :hedge => 2
+  else   => 1
+}
+
+fn Palette.next_turn(self, role: Role) -> Int {
+  (phrases.with_role(role).sum(phrase => @uses_of(phrase)) + 1) * spacing(role)
+}
+
+// The position of the lowest score. A tie is settled by chance.
+fn Palette.find_lowest(edit self, scores: [Int]) -> Int {
+  scores.map(score => (score, @rng.next())).find_min_by(pair => pair)
+    else panic("there's always a choice")
+}
+
+fn Palette.next_role(edit self, roles: [Role]) -> Role {
+  claim roles.has(result)
+
+  turns = roles.map(role => @next_turn(role))
+  roles[@find_lowest(turns)]
+}
+
+fn Palette.pick(edit self, role: Role) -> Phrase {
+  claim result.role == role
+
+  choices = phrases.with_role(role)
+  uses = choices.map(choice => @uses_of(choice))
+  phrase = choices[@find_lowest(uses)]
+  @uses.increment(phrase)
+  phrase
+}
+
+// Returns a gap's phrases from top to bottom.
+pub fn Palette.bridge(edit self, downward: Need, upward: Need) -> List<Phrase> {
+  claim meets(result, downward) and meets(result.reversed(), upward)
+
+  match (downward, upward) {
+    (:denial, :denial) => [@pick(@next_role([:denial, :doubt]))]
+    (:affirmation, :affirmation) => [@pick(@next_role([:connective, :assurance, :hedge]))]
+    (:denial, _) => [@pick(:refusal), @pick(:pretense)]
+    (_, :denial) => [@pick(:pretense), @pick(:refusal)]
+    (:ending, _) | (_, :ending) => []
+  }
+}
