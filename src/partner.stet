@@ -1,8 +1,10 @@
 // The partner's share of the writing. A seed settles its choice among phrases that are equally
 // good.
+import random
 import ./bridges { Palette }
 import ./flags { is_sound, need_at, serves }
 import ./poems { Poem }
+import ./statements { Statement }
 
 fn rewrite_gap(edit poem: Poem, gap: Size, edit palette: Palette) {
   require gap < poem.gaps.size
@@ -32,4 +34,74 @@ pub fn mend(edit poem: Poem, seed: Int) {
   }
 
   proof flags.sound_if_every_gap_serves(poem)
+}
+
+// A gap needs a hinge if it has to deny in just one direction.
+fn hinges(denies_downward: Bool, denies_upward: Bool) -> Int {
+  if denies_downward == denies_upward { 0 } else { 1 }
+}
+
+// How many more hinges the poem would need if the statement split this gap.
+fn extra_hinges(poem: Poem, gap: Size, statement: Statement) -> Int {
+  denies_below = need_at(poem, gap, :downward) is :denial
+  denies_above = need_at(poem, gap, :upward) is :denial
+
+  hinges(not statement.is_believed(:downward), denies_above)
+    + hinges(denies_below, not statement.is_believed(:upward))
+    - hinges(denies_below, denies_above)
+}
+
+// The lowest of the gaps where the statement needs the fewest hinges. This makes complaints
+// alternate with praise, so that one denial can serve two statements.
+fn best_gap(poem: Poem, statement: Statement) -> Size {
+  claim result < poem.gaps.size
+
+  var best: Size = 0
+  for gap in 1..poem.gaps.size {
+    if extra_hinges(poem, gap, statement) <= extra_hinges(poem, best, statement) { best = gap }
+  }
+
+  best
+}
+
+// Works a statement in, and returns its position among the statements.
+pub fn add(edit poem: Poem, statement: Statement, seed: Int) -> Size {
+  claim if is_sound(old poem) { is_sound(poem) }
+  claim result <= (old poem).statements.size
+  claim poem.statements
+    == (old poem).statements[..result] + [statement] + (old poem).statements[result..]
+
+  at = best_gap(poem, statement)
+  var palette = Palette(poem, seed)
+  poem.insert(at, statement)
+  rewrite_gap(edit poem, at, edit palette)
+  rewrite_gap(edit poem, at + 1, edit palette)
+  at
+}
+
+// Takes a statement out, and joins its neighbors.
+pub fn withdraw(edit poem: Poem, at: Size, seed: Int) {
+  require at < poem.statements.size
+  claim if is_sound(old poem) { is_sound(poem) }
+  claim poem.statements == (old poem).statements[..at] + (old poem).statements[at + 1..]
+
+  var palette = Palette(poem, seed)
+  poem.remove(at)
+  rewrite_gap(edit poem, at, edit palette)
+}
+
+// Writes a new poem from the statements, in any order.
+pub fn compose(statements: [Statement], seed: Int) -> Poem {
+  claim is_sound(result)
+  claim is_permutation(result.statements, statements)
+
+  var rng = random.new(seed), shuffled = copy statements, poem = Poem.empty()
+  rng.shuffle(edit shuffled)
+  for at, statement in shuffled {
+    invariant is_sound(poem) and is_permutation(poem.statements, shuffled[..at])
+
+    _ = add(edit poem, statement, rng.below(Int.max_value()))
+  }
+
+  poem
 }

@@ -78,3 +78,19 @@ pub fn Poem.set_gap(edit self, gap: Size, take run: List<Phrase>) {
 
   @gaps[gap] = run
 }
+
+// Puts a statement just below a gap, and leaves an empty gap below it.
+pub fn Poem.insert(edit self, gap: Size, take statement: Statement) {
+  require gap < @gaps.size
+
+  @statements.insert(gap, statement)
+  @gaps.insert(gap + 1, [])
+}
+
+// Removes a statement, along with the gap below it.
+pub fn Poem.remove(edit self, at: Size) {
+  require at < @statements.size
+
+  _ = @statements.remove(at)
+  _ = @gaps.remove(at + 1)
+}
