@@ -1,0 +1,34 @@
+import ./samples { apples, kind, link, said }
+
+fn printed(lines: [Line], direction: Direction) -> Text {
+  reading(Poem.of(lines), direction).map(verse => verse.text()).join(" / ")
+}
+
+test "each reading has its own sentences" {
+  lines = [apples(), link(:untrue), kind(), link(:besides), said(:both, "we share a hedge")]
+  expect printed(lines, :downward)
+    == "She steals my apples. / It is untrue that / she is kind. / Besides, / we share a hedge."
+  expect printed(lines, :upward)
+    == "We share a hedge. / Besides, / she is kind. / It is untrue that / she steals my apples."
+}
+
+test "a hinge is a question and its answer one way, and a denial the other" {
+  lines = [apples(), link(:pretend), link(:will_not)]
+  expect printed(lines, :downward) == "She steals my apples. / Pretend? / I will not."
+  expect printed(lines, :upward) == "I will not / pretend / she steals my apples."
+}
+
+test "a dangling reading trails off" {
+  expect printed([apples(), link(:besides)], :downward) == "She steals my apples. / Besides..."
+}
+
+test "quotation marks and accents are handled" {
+  expect printed([said(:both, "“éclair” is her word for “Stop!”")], :downward)
+    == "“Éclair” is her word for “Stop!”"
+  expect printed([said(:both, "3 of the cats are the Lees'")], :downward)
+    == "3 of the cats are the Lees'."
+}
+
+test "a line has the same number in both readings" {
+  expect reading(samples.shortest(), :upward).map(verse => verse.number) == [3, 2, 1]
+}
