@@ -19,16 +19,16 @@ fn capitalized(words: Str) -> Text {
   "{opening}{unicode.title_char(first)}{rest[size..]}"
 }
 
-// As in: she shouts "Stop!"
-fn ends_with_quoted_mark(words: Str) -> Bool {
-  unicode.split_suffix_where(words, c => c is '"' | '\'' | '”' | '’').0.last_bytes(1) is "." | "!"
-    | "?"
+// A statement needs no full stop if it ends with a quoted one, as in: she shouts "Stop!"
+pub fn full_stop(words: Str) -> Text {
+  (unquoted, _) = unicode.split_suffix_where(words, c => c is '"' | '\'' | '”' | '’')
+  if unquoted.last_bytes(1) is "." | "!" | "?" { "" } else { "." }
 }
 
 // The progress is the speaker's once the line has been read.
 fn mark_after(line: Line, progress: Progress, is_last: Bool) -> Text {
   match line {
-    :statement(statement) => if ends_with_quoted_mark(statement.words) { "" } else { "." }
+    :statement(statement) => full_stop(statement.words)
     :phrase(_) if progress is :between_sentences => "."
     :phrase(_) if progress is :asking => "?"
     :phrase(_) if is_last => "..."
