@@ -94,3 +94,10 @@ pub fn Poem.remove(edit self, at: Size) {
   _ = @statements.remove(at)
   _ = @gaps.remove(at + 1)
 }
+
+// The number of lines above a gap.
+pub fn Poem.lines_above(self, gap: Size) -> Int {
+  require gap < @gaps.size
+
+  gap + @gaps[..gap].sum(phrases => phrases.size)
+}
