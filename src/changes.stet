@@ -1,0 +1,34 @@
+// Carries out the commands that change the poem.
+import ./commands { Change }
+import ./flags { is_sound }
+import ./partner
+import ./poems { Poem }
+import ./statements { Direction, Statement }
+
+// Returns what the partner says about the change.
+pub fn apply(edit poem: Poem, change: Change, seed: Int) -> Text {
+  claim if change is :say(_) and is_sound(old poem) { is_sound(poem) }
+
+  match change {
+    :say(statement) => say(edit poem, statement, seed)
+  }
+}
+
+// A statement that's said again replaces itself, so that the writer can change who believes it.
+fn say(edit poem: Poem, statement: Statement, seed: Int) -> Text {
+  claim if is_sound(old poem) { is_sound(poem) }
+  claim poem.statements.has(statement)
+
+  earlier = poem.statements.find_where(other => other.has_words_of(statement))
+  if earlier is some(at) { partner.withdraw(edit poem, at, seed) }
+  at = partner.add(edit poem, statement, seed)
+
+  opening = if earlier is none { "Added" } else { "We had that one. It's now" }
+  fates = Direction.all.map(direction => fate(statement, direction)).join(", ")
+  "{opening} at line {poem.lines_above(at + 1)}: {fates}."
+}
+
+fn fate(statement: Statement, direction: Direction) -> Text {
+  verb = if statement.is_believed(direction) { "affirmed" } else { "denied" }
+  "{verb} {direction.name}"
+}

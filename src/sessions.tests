@@ -1,0 +1,28 @@
+import ./samples
+
+fn after(lines: [Str]) -> Session {
+  var session = Session()
+  for line in lines { _ = session.answer(line) }
+  session
+}
+
+test "saying a statement again changes who believes it" {
+  var session = after(["down she sings"])
+  expect session.answer("both She SINGS!").lines
+    == ["We had that one. It's now at line 1: affirmed downward, affirmed upward."]
+  expect session.poem.lines() == [samples.said(:both, "she SINGS")]
+}
+
+test "a line that can't be obeyed gets a reason, and changes nothing" {
+  var session = after(["down she sings"])
+  before = session.poem
+  expect session.answer("up she sings and").lines
+    == ["That ends on a connective, so a reading could be left dangling."]
+  expect session.answer([0xff]).lines == ["I can only read UTF-8."]
+  expect session.poem == before
+}
+
+test "an empty poem isn't shown" {
+  var session = Session()
+  expect session.answer("show").lines == ["There's no poem yet. Try: down she steals my apples"]
+}
