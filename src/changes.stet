@@ -1,16 +1,24 @@
 // Carries out the commands that change the poem.
 import ./commands { Change }
+import ./edits
 import ./flags { is_sound }
 import ./partner
 import ./poems { Poem }
 import ./statements { Direction, Statement }
 
+const flagged = "Done, but see the flags below."
+
 // Returns what the partner says about the change.
 pub fn apply(edit poem: Poem, change: Change, seed: Int) -> Text {
   claim if change is :say(_) and is_sound(old poem) { is_sound(poem) }
+  claim if fails { poem == old poem }
 
   match change {
     :say(statement) => say(edit poem, statement, seed)
+    :by_hand(by_hand) => {
+      poem = Poem.of(edits.applied(poem.lines(), by_hand))
+      if flags.find(poem).is_empty() { "Both readings hold." } else { flagged }
+    }
   }
 }
 

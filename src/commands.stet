@@ -1,9 +1,18 @@
 // What the writer can type.
 import unicode
+import ./phrases { Phrase }
 import ./statements { Believers, Statement }
 
-pub type Change = say(Statement)
-pub type Command = change(Change) | show | help | quit
+// The numbers are line numbers as they were typed, and may be outside the poem.
+pub type Edit =
+  | insert(Int, Phrase)
+  | delete(Int)
+  | move(Int, Int)
+  | swap(Int, Int)
+  | reword(Int, Text)
+
+pub type Change = say(Statement) | by_hand(Edit)
+pub type Command = change(Change) | show | phrases | help | quit
 
 // Why a line can't be obeyed, in words for the writer.
 pub data Objection { message: Text }
@@ -16,8 +25,16 @@ pub const help = """
     neither STATEMENT  neither of them
   The poem flows best with as many ups as downs.
 
+  Edit by hand, with the line numbers from show. I'll flag an edit that breaks a reading:
+    insert N PHRASE    make a phrase line N
+    delete N           take out line N
+    move N M           make line N line M
+    swap N M           exchange two lines
+    reword N WORDS     change a statement's words, or one phrase for another
+
   At any time:
     show               print both poems, and what each speaker has said
+    phrases            list the denials, hedges and connectives that I know
     help               print this
     quit               print a clean copy, and stop
   """
@@ -31,6 +48,29 @@ pub fn parse_statement_words(typed: Str) -> Text {
   statements.parse_words(typed) catch e { fail Objection { message: e.message } }
 }
 
+pub fn parse_phrase(typed: Str) -> Phrase {
+  phrases.find(typed) else fail Objection {
+    message: "I don't know what that would do to its neighbors. Type phrases for the ones I know.",
+  }
+}
+
+fn usage(form: Str) -> Objection { Objection { message: "Write that as: {form}" } }
+
+fn one_number(typed: Str, form: Str) -> Int { typed.to_int() else fail usage(form) }
+
+// Returns none if the verb isn't an edit.
+fn parse_edit(verb: Str, operands: Str) -> Edit? {
+  (first, rest) = first_word(operands)
+  match verb {
+    "insert" => :insert(one_number(first, "insert N PHRASE"), parse_phrase(rest))
+    "delete" => :delete(one_number(operands, "delete N"))
+    "move" => :move(one_number(first, "move N M"), one_number(rest, "move N M"))
+    "swap" => :swap(one_number(first, "swap N M"), one_number(rest, "swap N M"))
+    "reword" => :reword(one_number(first, "reword N WORDS"), rest)
+    else => none
+  }
+}
+
 pub fn parse(line: Str) -> Command {
   (word, rest) = first_word(line)
   verb = word.trim_suffix(":").lower_ascii()
@@ -38,8 +78,11 @@ pub fn parse(line: Str) -> Command {
     return :change(:say(Statement { words: parse_statement_words(rest), believers }))
   }
 
+  if parse_edit(verb, rest) is some(by_hand) { return :change(:by_hand(by_hand)) }
+
   match (verb[..], rest) {
     ("show", "") => :show
+    ("phrases", "") => :phrases
     ("help", _) => :help
     ("quit", "") => :quit
     else => fail Objection {
@@ -52,4 +95,13 @@ test "a statement begins with who believes it" {
   expect parse(each("down she sings", " Down:  She sings. "))
     == :change(:say(Statement { words: "she sings", believers: :down }))
   expect parse(each("she sings", "down", "show me", "up is she kind?")) fails Objection { .. }
+}
+
+test "an edit takes line numbers" {
+  expect parse("insert 2 It is untrue that") == :change(:by_hand(:insert(2, :untrue)))
+  expect parse("move 1  3") == :change(:by_hand(:move(1, 3)))
+  expect parse(
+    each("move 1", "move 1 2 3", "move a b", "move 1 99999999999999999999")
+  ) fails Objection { message: "Write that as: move N M" }
+  expect parse(each("delete", "delete 1 2", "insert 1", "insert 1 hogwash")) fails Objection { .. }
 }

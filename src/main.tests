@@ -49,3 +49,13 @@ test "no input makes no poem, and an argument is refused" with scenarios {
     expect run_command("--help").stdout.contains("usage")
   })
 }
+
+test "a poem that's still flagged at the end exits with 1" with scenarios {
+  with_tool(() => {
+    ended = run_command("", input: "both it rains\ninsert 2 and\n")
+    expect ended.exit_code == 1
+    expect ended.stdout.ends_with(
+      "! Read downward, the poem is left dangling at line 2: \"and\".\n"
+    )
+  })
+}

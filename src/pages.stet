@@ -1,6 +1,7 @@
 // Lays out the poems, their paraphrases and their flags, as lines to print.
 import ./flags { Flag }
 import ./paraphrases
+import ./phrases { Role }
 import ./poems { Poem }
 import ./statements { Direction }
 import ./verses
@@ -64,4 +65,25 @@ fn explain(poem: Poem, flag: Flag) -> Text {
   is_believed = statement.is_believed(flag.direction)
   (got, wanted) = if is_believed { ("denied", "affirmed") } else { ("affirmed", "denied") }
   "line {next} is {got}, but you asked for it to be {wanted}: \"{statement.words}\"."
+}
+
+table heading(role: Role) -> Str {
+  :denial     => "Denials turn the next statement around. Two of them cancel:"
+  :doubt      => "Doubts are tentative denials:"
+  :hedge      => "Hedges make the speaker tentative:"
+  :assurance  => "Assurances change nothing:"
+  :connective => "Connectives have to begin a sentence, in both readings:"
+  :contrast   => "So do contrasts:"
+  :refusal    => "A hinge denies in only one direction. It's one of these refusals:"
+  :pretense   => "and one of these. \"I will not / pretend\" denies, and \"Pretend? / I will not.\" doesn't:"
+}
+
+pub fn phrasebook() -> List<Text> {
+  var page = List<Text>()
+  for role in Role.all {
+    page.push(heading(role))
+    for phrase in phrases.with_role(role) { page.push("  {phrase.words}") }
+  }
+
+  page
 }

@@ -56,6 +56,16 @@ pub fn with_role(role: Role) -> List<Phrase> {
   Phrase.all.filter(phrase => phrase.role == role)
 }
 
+// Capitals and punctuation are ignored.
+pub fn find(typed: Str) -> Phrase? {
+  words = bare_words(typed)
+  Phrase.all.first_where(phrase => bare_words(phrase.words) == words)
+}
+
+test "a phrase is found as it's printed" (phrase: Phrase) {
+  expect find("{unicode.upper(phrase.words)}{phrase.mark}") == phrase
+}
+
 test "every role has a choice of phrases" { expect with_role(each(Role.all)).size >= 3 }
 
 // The words of a text in lower case, without the punctuation around them.

@@ -29,6 +29,7 @@ pub fn Session.obey(edit self, command: Command) -> Reply {
     :change(change) => @make(change)
     :show if @is_blank() => ["There's no poem yet. Try: down she steals my apples"]
     :show => pages.both_poems(@poem, :numbered) + pages.both_paraphrases(@poem)
+    :phrases => pages.phrasebook()
     :help => commands.help.lines().map(line => Text(line))
     :quit if @is_blank() => []
     :quit => pages.both_poems(@poem, :clean) + pages.both_paraphrases(@poem)
@@ -42,5 +43,12 @@ fn Session.is_blank(self) -> Bool { @poem.lines().is_empty() }
 fn Session.make(edit self, change: Change) -> List<Text> {
   remark = changes.apply(edit @poem, change, seed: @changes.size)
   @changes.push(change)
-  [remark]
+  if change is :say(_) { [remark] } else { @with_draft(remark) }
+}
+
+// Line numbers may have moved, so the writer needs to see them again.
+fn Session.with_draft(self, remark: Str) -> List<Text> {
+  var lines: List<Text> = [remark]
+  if not @is_blank() { lines.append(pages.both_poems(@poem, :numbered)) }
+  lines
 }

@@ -1,3 +1,4 @@
+import ./phrases
 import ./samples
 
 fn after(lines: [Str]) -> Session {
@@ -25,4 +26,23 @@ test "a line that can't be obeyed gets a reason, and changes nothing" {
 test "an empty poem isn't shown" {
   var session = Session()
   expect session.answer("show").lines == ["There's no poem yet. Try: down she steals my apples"]
+}
+
+fn with_shortest() -> Session { after(["down she steals my apples", "up she is kind"]) }
+
+test "a flag stays until the poem is right again" {
+  var session = with_shortest()
+  dangling = `! Read downward, the poem is left dangling at line 4: "but".`
+  reply = session.answer("insert 4 but")
+  expect reply.lines[0] == "Done, but see the flags below." and reply.lines.has("  4  But...")
+  expect reply.warnings == [dangling]
+  expect session.answer(each("show", "quit")).warnings == [dangling]
+
+  fixed = session.answer("delete 4")
+  expect fixed.lines[0] == "Both readings hold." and fixed.warnings == []
+}
+
+test "the phrasebook lists every phrase" {
+  var session = Session()
+  expect session.answer("phrases").lines.has("  {each(phrases.Phrase.all).words}")
 }

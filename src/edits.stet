@@ -1,0 +1,49 @@
+// The writer's own edits. They do just what they say, even if that breaks the poem.
+import ./commands { Edit, Objection }
+import ./poems { Line }
+import ./statements { Statement }
+
+pub fn applied(take lines: List<Line>, by_hand: Edit) -> List<Line> {
+  match by_hand {
+    :insert(number, phrase) => lines.insert(position(number, lines.size + 1), :phrase(phrase))
+    :delete(number) => _ = lines.remove(position(number, lines.size))
+    :move(from, to) => {
+      target = position(to, lines.size)
+      line = lines.remove(position(from, lines.size))
+      lines.insert(target, line)
+    }
+    :swap(first, second) => lines.swap(position(first, lines.size), position(second, lines.size))
+    :reword(number, typed) => {
+      at = position(number, lines.size)
+      lines[at] = reworded(lines, at, typed)
+    }
+  }
+
+  lines
+}
+
+fn position(number: Int, last: Int) -> Size {
+  claim if succeeds { result == number - 1 and result < last }
+
+  if last == 0 {
+    fail Objection { message: "There are no lines to edit yet." }
+  }
+
+  if number < 1 or number > last {
+    fail Objection { message: "That needs a line number from 1 to {last}." }
+  }
+
+  number - 1
+}
+
+// A statement keeps its believers.
+fn reworded(lines: [Line], at: Size, typed: Str) -> Line {
+  :statement(earlier) = lines[at] else return :phrase(commands.parse_phrase(typed))
+  statement = Statement { ..earlier, words: commands.parse_statement_words(typed) }
+  twin = lines.find_where(line => line is :statement(other) and other.has_words_of(statement))
+  if twin is some(other_at) and other_at != at {
+    fail Objection { message: "Line {other_at + 1} already says that." }
+  }
+
+  :statement(statement)
+}
