@@ -1,16 +1,20 @@
 // Carries out the commands that change the poem.
-import ./commands { Change }
+import ./commands { Change, Objection }
 import ./edits
 import ./flags { is_sound }
 import ./partner
 import ./poems { Poem }
 import ./statements { Direction, Statement }
 
-const flagged = "Done, but see the flags below."
+const flagged = "Done, but see the flags below. You can edit on, undo, or have me mend it."
 
 // Returns what the partner says about the change.
 pub fn apply(edit poem: Poem, change: Change, seed: Int) -> Text {
   claim if change is :say(_) and is_sound(old poem) { is_sound(poem) }
+  claim if change is :mend | :again {
+    is_sound(poem) and is_permutation(poem.statements, (old poem).statements)
+  }
+
   claim if fails { poem == old poem }
 
   match change {
@@ -18,6 +22,15 @@ pub fn apply(edit poem: Poem, change: Change, seed: Int) -> Text {
     :by_hand(by_hand) => {
       poem = Poem.of(edits.applied(poem.lines(), by_hand))
       if flags.find(poem).is_empty() { "Both readings hold." } else { flagged }
+    }
+    :mend => {
+      if flags.find(poem).is_empty() { fail Objection { message: "There's nothing to mend." } }
+      partner.mend(edit poem, seed)
+      "Mended. Both readings hold."
+    }
+    :again => {
+      poem = partner.compose(poem.statements, seed)
+      if poem.statements.is_empty() { "Give me some statements first." } else { "How about this?" }
     }
   }
 }

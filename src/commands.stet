@@ -11,8 +11,8 @@ pub type Edit =
   | swap(Int, Int)
   | reword(Int, Text)
 
-pub type Change = say(Statement) | by_hand(Edit)
-pub type Command = change(Change) | show | phrases | help | quit
+pub type Change = say(Statement) | by_hand(Edit) | mend | again
+pub type Command = change(Change) | undo | show | phrases | help | quit
 
 // Why a line can't be obeyed, in words for the writer.
 pub data Objection { message: Text }
@@ -34,6 +34,9 @@ pub const help = """
 
   At any time:
     show               print both poems, and what each speaker has said
+    mend               have me repair whatever is flagged
+    again              have me start over from the same statements
+    undo               take back the last change
     phrases            list the denials, hedges and connectives that I know
     help               print this
     quit               print a clean copy, and stop
@@ -81,6 +84,9 @@ pub fn parse(line: Str) -> Command {
   if parse_edit(verb, rest) is some(by_hand) { return :change(:by_hand(by_hand)) }
 
   match (verb[..], rest) {
+    ("mend", "") => :change(:mend)
+    ("again", "") => :change(:again)
+    ("undo", "") => :undo
     ("show", "") => :show
     ("phrases", "") => :phrases
     ("help", _) => :help

@@ -6,6 +6,7 @@ import ./flags { is_sound }
 import ./pages
 import ./poems { Poem }
 
+// The changes are all those that made the poem, so that undo can make it again without the last.
 pub type Session { pub readonly poem: Poem, changes: List<Change> = [] }
 
 pub data Reply { lines: List<Text> = [], warnings: List<Text> = [], is_last: Bool = false }
@@ -27,6 +28,7 @@ pub fn Session.obey(edit self, command: Command) -> Reply {
 
   lines: List<Text> = match command {
     :change(change) => @make(change)
+    :undo => @undo()
     :show if @is_blank() => ["There's no poem yet. Try: down she steals my apples"]
     :show => pages.both_poems(@poem, :numbered) + pages.both_paraphrases(@poem)
     :phrases => pages.phrasebook()
@@ -44,6 +46,17 @@ fn Session.make(edit self, change: Change) -> List<Text> {
   remark = changes.apply(edit @poem, change, seed: @changes.size)
   @changes.push(change)
   if change is :say(_) { [remark] } else { @with_draft(remark) }
+}
+
+fn Session.undo(edit self) -> List<Text> {
+  if @changes.pop() is none { fail Objection { message: "There's nothing to undo." } }
+
+  @poem = Poem.empty()
+  for seed, change in @changes {
+    _ = changes.apply(edit @poem, change, seed) catch _ { panic("each change has worked before") }
+  }
+
+  @with_draft("Undone.")
 }
 
 // Line numbers may have moved, so the writer needs to see them again.

@@ -34,7 +34,9 @@ test "a flag stays until the poem is right again" {
   var session = with_shortest()
   dangling = `! Read downward, the poem is left dangling at line 4: "but".`
   reply = session.answer("insert 4 but")
-  expect reply.lines[0] == "Done, but see the flags below." and reply.lines.has("  4  But...")
+  expect reply.lines[0]
+    == "Done, but see the flags below. You can edit on, undo, or have me mend it."
+  expect reply.lines.has("  4  But...")
   expect reply.warnings == [dangling]
   expect session.answer(each("show", "quit")).warnings == [dangling]
 
@@ -45,4 +47,34 @@ test "a flag stays until the poem is right again" {
 test "the phrasebook lists every phrase" {
   var session = Session()
   expect session.answer("phrases").lines.has("  {each(phrases.Phrase.all).words}")
+}
+
+test "mend repairs what's flagged, and keeps the writer's other edits" {
+  var session = with_shortest()
+  for line in ["reword 2 I hardly think", "insert 1 and"] { _ = session.answer(line) }
+  expect session.answer("mend").warnings == []
+  expect session.poem.lines() == [samples.apples(), samples.link(:hardly_think), samples.kind()]
+  expect session.answer("mend").lines == ["There's nothing to mend."]
+}
+
+test "again finds other ways to write the poem" {
+  var session = after(["down a", "down b", "up c", "up d"]), drafts = Set<List<Text>>()
+  for _ in 0..5 { drafts.add(session.answer("again").lines) }
+  expect drafts.size == 5
+}
+
+test "undo goes back through every change, and skips what was refused" {
+  var session = Session(), history = List<Poem>()
+  for line in ["down a", "up b", "neither c", "again", "swap 1 2", "mend", "both a", "delete 1"] {
+    history.push(session.poem)
+    _ = session.answer(line)
+    _ = session.answer("delete 99")
+  }
+
+  for earlier in reverse history {
+    expect session.answer("undo").lines[0] == "Undone."
+    expect session.poem == earlier
+  }
+
+  expect session.answer("undo").lines == ["There's nothing to undo."]
 }
