@@ -39,7 +39,7 @@ const conjunctions: List<Text> = [
   "and", "but", "or", "nor", "because", "although", "unless", "whereas", "if", "whether",
 ]
 
-const abbreviations: List<Text> = ["mr", "mrs", "ms", "mx", "dr", "prof", "rev", "st", "no"]
+const abbreviations: List<Text> = ["mr", "mrs", "ms", "mx", "dr", "prof", "rev", "st"]
 
 // First words that are surely not names, and so lose their capital in the middle of a sentence.
 const common_openers: List<Text> = [
@@ -71,12 +71,19 @@ fn without_final_marks(text: Str) -> Str {
 
 fn has_sentence_break(text: Str) -> Bool {
   words = unicode.words(text)
-  words.first_items(max(words.size - 1, 0)).any(word => ends_sentence(word))
+  for at in 1..words.size {
+    is_house_number = words[at - 1].lower_ascii() == "no." and words[at][0].is_digit()
+    if ends_sentence(words[at - 1]) and not is_house_number { return true }
+  }
+
+  false
 }
 
 fn ends_sentence(word: Str) -> Bool {
   stem = word.strip_suffix(".") else return word.last_bytes(1) is "!" | "?" | ";"
-  is_initial = stem.char_count() == 1 or stem.has('.')  // as in "J." and "a.m."
+
+  // As in "J." and "a.m."
+  is_initial = (stem.char_count() == 1 and stem != "I") or stem.has('.')
   not is_initial and not abbreviations.has(unicode.lower(stem))
 }
 

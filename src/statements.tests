@@ -13,6 +13,7 @@ test "names, shouts and abbreviations are kept" {
   words = each(
     "Margaret sings",
     "Mrs. J. Lee mows at 6 a.m. on Sundays",
+    "she lives at No. 9",
     "SHE SHOUTS",
     "Éloïse calls me “dear”",
   )
@@ -29,6 +30,7 @@ test "what a denial couldn't attach to is refused" {
   expect parse_words("she \u{1b}[2J sings") fails :unprintable
   expect parse_words(each("is she kind?", "is she kind?!")) fails :question
   expect parse_words(each("She sings. She dances.", "she sings; I weep")) fails :several_sentences
+  expect parse_words(each("she said no. I wept", "so do I. We sing")) fails :several_sentences
   expect parse_words("But she sings") fails :leans_back
 }
 
