@@ -40,6 +40,13 @@ fn say(edit poem: Poem, statement: Statement, seed: Int) -> Text {
   claim if is_sound(old poem) { is_sound(poem) }
   claim poem.statements.has(statement)
 
+  // No other statement is lost, and none is made up.
+  claim every other in (old poem).statements {
+    other.has_words_of(statement) or poem.statements.has(other)
+  }
+
+  claim every other in poem.statements { other == statement or (old poem).statements.has(other) }
+
   earlier = poem.statements.find_where(other => other.has_words_of(statement))
   if earlier is some(at) { partner.withdraw(edit poem, at, seed) }
   at = partner.add(edit poem, statement, seed)
