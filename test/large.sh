@@ -1,0 +1,19 @@
+#!/bin/sh
+# A poem has no size limit, so this tries one of 3,000 statements, and one very long statement.
+set -eu
+
+awk 'BEGIN {
+  split("down up both neither down", sides)
+  for (n = 0; n < 3000; n++) print sides[n % 5 + 1], "she has cat number", n
+  print "again\nswap 1 2\nmove 3 700\nmend\nundo\nmend"
+}' | "$PROGRAM" > out
+
+# Each speaker's paraphrase has every statement, and affirms that speaker's share of them.
+affirmed() { grep -cE "^  (I'm sure|I suspect) that she has cat"; }
+test "$(grep -cE "^  I.* that she has cat" out)" = 6000
+test "$(sed -n '/^What the complainer/,/^$/p' out | affirmed)" = 1800
+test "$(sed -n '/^What the admirer/,$p' out | affirmed)" = 1200
+
+awk 'BEGIN { printf "down"; for (n = 0; n < 200000; n++) printf " she sings"; print "" }' |
+  "$PROGRAM" > out
+test "$(grep -c 'she sings she sings\.$' out)" = 4
