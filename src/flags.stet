@@ -89,7 +89,6 @@ pub fn find(poem: Poem) -> List<Flag> {
     flags.append(at_gap(poem, gap))
   }
 
-  proof sound_if_every_gap_serves(poem)
   flags
 }
 
@@ -103,7 +102,4 @@ pub proof fn sound_poems_never_dangle(poem: Poem) {
 
   claim if poem.gaps[0] is [last, before, ..] { before.role == :pretense and last.role == :refusal }
   claim poem.gaps[0].size != 1 and poem.gaps[poem.statements.size].size != 1
-
-  grammar.only_an_answer_ends_a_sentence(poem.gaps[poem.statements.size])
-  grammar.only_an_answer_ends_a_sentence(poem.gaps[0].reversed())
 }

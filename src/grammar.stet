@@ -64,11 +64,7 @@ pub fn follow(run: [Phrase]) -> Progress {
   claim result == progress_after(run)
 
   var progress = Progress.between_sentences
-  for at, phrase in run {
-    invariant progress == progress_after(run[..at])
-
-    progress = progress.after(phrase.role)
-  }
+  for phrase in run { progress = progress.after(phrase.role) }
 
   progress
 }
