@@ -13,3 +13,21 @@
 4. If an edit of mine breaks rule 2 or 3, I'm told. If the poem is sound, nothing is flagged.
 5. The partner never loses or repeats a statement of mine, and never makes one up.
 6. The paraphrase says what the poem really asserts, even when that isn't what I asked for.
+
+## Other rules
+- The partner's phrases are a closed list. An edit can't add other words, except as a statement.
+- Two denials in a row cancel, and any hedge or doubt among them makes the speaker tentative.
+- A connective has to begin its sentence, so one that's next to a denial is flagged in one reading.
+- The partner never writes "but", "yet" or "all the same", since it can't tell what contrasts.
+- A statement is refused if it has no words, has an unprintable character, is a question or several
+  sentences, begins with a conjunction, or ends with one or with a phrase like "it is untrue that".
+- A statement's final punctuation is dropped. Its first word loses its capital only if it's a common
+  word such as "She" or "The", so that names keep theirs.
+- Saying a statement again, in any capitals, replaces it and who believes it.
+- Adding a statement rewrites the phrases just above and below it, even if the writer chose them.
+  `again` rewrites all of them.
+- Deleting a statement's line withdraws the statement. Only what that does to the others is flagged.
+- Line numbers count from the top in both readings.
+- A line that's refused gets a reason on standard output, changes nothing, and doesn't affect the
+  exit code.
+- The same input always gives the same poems.
