@@ -5,6 +5,8 @@ const negatives: List<Text> = [
   "untrue", "lie", "not", "fool", "never", "nonsense", "myth", "doubt", "hardly", "unlikely",
 ]
 
+const wavering: List<Text> = ["doubt", "hardly", "unlikely", "suspect", "dare", "seems", "feeling"]
+
 const openers: List<Text> = [
   "and", "besides", "what is more", "and another thing", "between you and me", "but", "yet",
   "all the same",
@@ -33,53 +35,75 @@ pub fn section(page: [Text], heading: Str) -> List<Text> {
   lines
 }
 
-// Whether each statement is affirmed. It's none if the poem isn't made of whole sentences.
-pub fn hear(poem: [Text]) -> Map<Text, Bool>? {
-  var heard = Map<Text, Bool>(), sentence = List<Text>()
+// What a speaker is heard to say of a statement, and how a paraphrase should put that.
+pub table Belief | is_affirming: Bool? | wording: Str {
+  certain        | true                | "I'm sure that"
+  inclined       | true                | "I suspect that"
+  disinclined    | false               | "I doubt that"
+  opposed        | false               | "I deny that"
+  garbled        | none                | "I can't get out whether"
+}
+
+// The beliefs are in the order that they're heard.
+pub data Hearing { beliefs: Map<Text, Belief>, is_finished: Bool }
+
+// A sentence that makes no sense doesn't stop the listener from following the next one.
+pub fn hear(poem: [Text]) -> Hearing {
+  var beliefs = Map<Text, Belief>(), sentence = List<Text>()
   for line in poem {
-    sentence.push(line)
-    if not line.ends_with(".") { continue }
-
-    if sentence[0][0] is not 'A'..='Z' { return none }
+    if sentence.is_empty() { expect line[0] is 'A'..='Z' }
     if is_statement(line) {
-      heard[bare(line)] = try is_affirming(sentence[..sentence.size - 1].map(lead => bare(lead)))
-    } else if not is_aside(sentence) {
-      return none
+      expect line.ends_with(".")
+      beliefs[bare(line)] = belief_after(sentence.map(lead => bare(lead)))
+      sentence.clear()
+    } else {
+      sentence.push(line)
+      if is_aside(sentence) { sentence.clear() }
     }
-
-    sentence.clear()
   }
 
-  if sentence.is_empty() { heard } else { none }
+  Hearing { beliefs, is_finished: sentence.is_empty() }
 }
 
 fn is_aside(lines: [Text]) -> Bool {
   [question, answer] = lines else return false
-  question.ends_with("?") and pretenses.has(bare(question)) and refusals.has(bare(answer))
+  pretenses.has(bare(question))
+    and question.ends_with("?")
+    and refusals.has(bare(answer))
+    and answer.ends_with(".")
 }
 
-fn is_affirming(leads: [Text]) -> Bool? {
+fn belief_after(leads: [Text]) -> Belief {
   var denials = 0
   for at, lead in leads {
     if refusals.has(lead) {
-      if not pretenses.has(try leads.get(at + 1)) { return none }
+      if not pretenses.has(leads.get(at + 1) else "") { return :garbled }
       denials += 1
     } else if pretenses.has(lead) {
-      if not refusals.has(try leads.get(at - 1)) { return none }
+      if not refusals.has(leads.get(at - 1) else "") { return :garbled }
     } else if openers.has(lead) {
-      if at > 0 { return none }
+      if at > 0 { return :garbled }
     } else if lead.words().any(word => negatives.has(word)) {
       denials += 1
     }
   }
 
-  denials % 2 == 0
+  wavers = leads.any(lead => lead.words().any(word => wavering.has(word)))
+  if denials % 2 == 0 {
+    if wavers { :inclined } else { :certain }
+  } else {
+    if wavers { :disinclined } else { :opposed }
+  }
 }
 
-// Whether each statement is affirmed, according to a paraphrase.
-pub fn hear_paraphrase(sentences: [Text]) -> Map<Text, Bool> {
-  Map.of(sentences, sentence => {
-    (opening, statement) = sentence.cut_text(" that ")
-    (bare(statement else ""), opening is "I'm sure" | "I suspect")
-  })
+// The paraphrase that would be true to what was heard.
+pub fn Hearing.paraphrase(self) -> List<Text> {
+  var sentences = List<Text>()
+  for belief in Belief.all {
+    for words, heard in @beliefs {
+      if heard == belief { sentences.push("{belief.wording} {words}.") }
+    }
+  }
+
+  sentences
 }

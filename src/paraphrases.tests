@@ -1,3 +1,5 @@
+import ./listener
+import ./phrases { Phrase, Role }
 import ./samples { apples, kind, link, said, shortest }
 
 test "the two speakers disagree" {
@@ -22,3 +24,31 @@ test "a broken poem is paraphrased as it stands" {
   expect paraphrase(Poem.of([link(:will_not), kind()]), :downward)
     == ["I can't get out whether she is kind."]
 }
+
+// The run stands at both ends too, so that it opens each reading and may leave it dangling.
+fn expect_listener_agrees(run: [Phrase]) {
+  links = run.map(phrase => link(phrase))
+  poem = Poem.of(links + [apples()] + links + [kind()] + links)
+  for direction in Direction.all {
+    heard = listener.hear(verses.reading(poem, direction).map(verse => verse.text()))
+    expect paraphrase(poem, direction) == heard.paraphrase()
+  }
+}
+
+test "every phrase, and every pair of them, is paraphrased as a listener hears it" {
+  for first in Phrase.all {
+    expect_listener_agrees([first])
+    for second in Phrase.all { expect_listener_agrees([first, second]) }
+  }
+}
+
+test "so is every run of three or four roles" {
+  examples = Role.all.map(role => phrases.with_role(role)[0])
+  opening = [each(examples), each(examples)]
+  for third in examples {
+    expect_listener_agrees(opening + [third])
+    for fourth in examples { expect_listener_agrees(opening + [third, fourth]) }
+  }
+}
+
+test "so is any longer run" (run: List<Phrase>) { expect_listener_agrees(run) }

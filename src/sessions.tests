@@ -116,13 +116,13 @@ fn judge(page: [Text], asked: Map<Text, Side>) -> Bool {
 
   var is_right = true
   for (poem, speaker, side) in [(downward, "complainer", Side.down), (upward, "admirer", Side.up)] {
-    heard = listener.hear(poem) else {
-      is_right = false
-      continue
-    }
+    heard = listener.hear(poem)
+    expect listener.section(page, "What the {speaker}") == heard.paraphrase()
+    is_as_asked = asked.all((words, who) => {
+      heard.beliefs[words].is_affirming == (who == side or who is :both)
+    })
 
-    expect listener.hear_paraphrase(listener.section(page, "What the {speaker}")) == heard
-    if asked.any((words, who) => heard[words] != (who == side or who is :both)) { is_right = false }
+    if not (is_as_asked and heard.is_finished) { is_right = false }
   }
 
   is_right
