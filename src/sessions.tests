@@ -1,4 +1,3 @@
-import ./listener
 import ./phrases { Phrase }
 import ./samples
 
@@ -78,76 +77,6 @@ test "undo goes back through every change, and skips what was refused" {
   }
 
   expect session.answer("undo").lines == ["There's nothing to undo."]
-}
-
-// There are few topics and line numbers, so that steps often meet.
-type Topic = sings | bakes | snores | digs | waves | spies
-type Side = down | up | both | neither
-type Number = Int where 1 <= it <= 9
-
-type Step =
-  | say(Side, Topic)
-  | insert(Number, Phrase)
-  | delete(Number)
-  | move(Number, Number)
-  | swap(Number, Number)
-  | mend
-  | again
-
-fn Step.typed(self) -> Text {
-  match self {
-    :say(side, topic) => "{side.name} She {topic.name}."
-    :insert(number, phrase) => "insert {number} {phrase.words}"
-    :delete(number) => "delete {number}"
-    :move(from, to) => "move {from} {to}"
-    :swap(first, second) => "swap {first} {second}"
-    :mend => "mend"
-    :again => "again"
-  }
-}
-
-// Checks a clean copy against what the writer asked, and returns whether both readings are right.
-fn judge(page: [Text], asked: Map<Text, Side>) -> Bool {
-  downward = listener.section(page, "Read downward")
-  upward = listener.section(page, "Read upward")
-  bare = downward.map(line => listener.bare(line))
-  expect upward.map(line => listener.bare(line)) == bare.reversed()
-  expect bare.filter(line => listener.is_statement(line)).sorted() == asked.keys().sorted()
-
-  var is_right = true
-  for (poem, speaker, side) in [(downward, "complainer", Side.down), (upward, "admirer", Side.up)] {
-    heard = listener.hear(poem)
-    expect listener.section(page, "What the {speaker}") == heard.paraphrase()
-    is_as_asked = asked.all((words, who) => {
-      heard.beliefs[words].is_affirming == (who == side or who is :both)
-    })
-
-    if not (is_as_asked and heard.is_finished) { is_right = false }
-  }
-
-  is_right
-}
-
-test "someone who only reads the page agrees with the partner" (
-  opening: List<(Side, Topic)>,
-  steps: List<Step>,
-) {
-  var session = Session(), asked = Map<Text, Side>(), was_right = true, page = List<Text>()
-  for step in opening.map(((side, topic)) => Step.say(side, topic)) + steps {
-    if step is :say(side, topic) { asked["she {topic.name}"] = side }
-    if step is :delete(number)
-        and listener.section(page, "Read downward").get(number - 1) is some(line) {
-      _ = asked.swap_remove(listener.bare(line))
-    }
-
-    _ = session.answer(step.typed())
-    clean_copy = session.obey(:quit)
-    page = clean_copy.lines
-    is_right = judge(page, asked)
-    expect clean_copy.warnings.is_empty() == is_right
-    if step is :mend | :again or (step is :say(_, _) and was_right) { expect is_right }
-    was_right = is_right
-  }
 }
 
 test "no line stops the conversation but quit" (typed: List<u8>, words: Text) {

@@ -1,0 +1,196 @@
+// Random sessions, judged by a model of the writer, who remembers what was asked and otherwise has
+// only the printed replies.
+import ./listener
+import ./phrases { Phrase }
+import ./sessions { Reply, Session }
+
+// There are few topics, so that steps often meet.
+type Topic = sings | bakes | snores | digs | waves | spies
+type Side = down | up | both | neither
+type Wording = statement(Topic) | phrase(Phrase)
+
+// A number wraps around, so that it names a line of the poem or is just outside it.
+type Number = Int where 0 <= it <= 40
+
+type Step =
+  | say(Side, Topic)
+  | insert(Number, Phrase)
+  | delete(Number)
+  | move(Number, Number)
+  | swap(Number, Number)
+  | reword(Number, Wording)
+  | mend
+  | again
+  | undo
+
+// The lines are from the top, without capitals or punctuation.
+data Draft { lines: List<Text> = [], asked: Map<Text, Side> = Map() }
+
+fn Topic.words(self) -> Text { "she {@name}" }
+
+fn Wording.words(self) -> Text {
+  match self {
+    :statement(topic) => topic.words()
+    :phrase(phrase) => phrase.words.lower_ascii()
+  }
+}
+
+fn Draft.number(self, drawn: Number) -> Int { drawn % (@lines.size + 3) }
+
+fn Draft.position(self, drawn: Number) -> Int? {
+  if 1 <= @number(drawn) <= @lines.size { @number(drawn) - 1 } else { none }
+}
+
+fn Draft.typed(self, step: Step) -> Text {
+  match step {
+    :say(side, topic) => "{side.name} She {topic.name}."
+    :insert(line, phrase) => "insert {@number(line)} {phrase.words}"
+    :delete(line) => "delete {@number(line)}"
+    :move(from, to) => "move {@number(from)} {@number(to)}"
+    :swap(first, second) => "swap {@number(first)} {@number(second)}"
+    :reword(line, wording) => "reword {@number(line)} {wording.words()}"
+    :mend => "mend"
+    :again => "again"
+    :undo => "undo"
+  }
+}
+
+// What an edit by hand should make of the draft. It's none if the edit should be refused.
+fn Draft.edited(self, step: Step) -> Draft? {
+  var lines = @lines, asked = @asked
+  match step {
+    :insert(line, phrase) => {
+      if not (1 <= @number(line) <= lines.size + 1) { return none }
+      lines.insert(@number(line) - 1, phrase.words.lower_ascii())
+    }
+    :delete(line) => _ = asked.swap_remove(lines.remove(try @position(line)))
+    :move(from, to) => {
+      moved = lines.remove(try @position(from))
+      lines.insert(try @position(to), moved)
+    }
+    :swap(first, second) => lines.swap(try @position(first), try @position(second))
+    :reword(line, wording) => {
+      at = try @position(line)
+      if listener.is_statement(lines[at]) != (wording is :statement(_)) { return none }
+      if asked.swap_remove(lines[at]) is some(side) {
+        if asked.has(wording.words()) { return none }
+        asked[wording.words()] = side
+      }
+
+      lines[at] = wording.words()
+    }
+    :say(_, _) | :mend | :again | :undo => panic("that isn't an edit by hand")
+  }
+
+  Draft { lines, asked }
+}
+
+fn lines_of(page: [Text]) -> List<Text> {
+  listener.section(page, "Read downward").map(line => listener.bare(line))
+}
+
+// Checks a clean copy against the draft, and returns whether both readings are as the writer asked.
+fn Draft.judge(self, page: [Text]) -> Bool {
+  downward = listener.section(page, "Read downward")
+  upward = listener.section(page, "Read upward")
+  expect lines_of(page) == @lines
+  expect upward.map(line => listener.bare(line)) == @lines.reversed()
+  expect @lines.filter(line => listener.is_statement(line)).sorted() == @asked.keys().sorted()
+
+  var is_right = true
+  for (poem, speaker, side) in [(downward, "complainer", Side.down), (upward, "admirer", Side.up)] {
+    heard = listener.hear(poem)
+    expect listener.section(page, "What the {speaker}") == heard.paraphrase()
+    is_as_asked = @asked.all((words, who) => {
+      heard.beliefs[words].is_affirming == (who == side or who is :both)
+    })
+
+    if not (is_as_asked and heard.is_finished) { is_right = false }
+  }
+
+  is_right
+}
+
+// A numbered page has the clean copy's lines, counted from the top in both readings.
+fn expect_numbered(page: [Text], clean_copy: [Text]) {
+  for heading in ["Read downward", "Read upward"] {
+    lines = listener.section(clean_copy, heading)
+    expect listener.section(page, heading) == List.filled_by(lines.size, at => {
+      "{if heading == "Read downward" { at + 1 } else { lines.size - at }}  {lines[at]}"
+    })
+  }
+}
+
+// The past holds what there was before each change that still stands.
+type Writer {
+  session: Session = Session(),
+  draft: Draft = Draft {},
+  past: List<Draft> = [],
+  is_right: Bool = true,
+}
+
+// What a step should make of the draft, or none if it should be refused. The partner's order and
+// phrases can't be foreseen, so those are copied from the page, to be judged afterward.
+fn Writer.expected(self, step: Step, page: [Text]) -> Draft? {
+  match step {
+    :say(side, topic) => {
+      var asked = @draft.asked
+      asked[topic.words()] = side
+      Draft { lines: lines_of(page), asked }
+    }
+    :mend if @is_right => none
+    :mend | :again => Draft { ..@draft, lines: lines_of(page) }
+    :undo => try @past.last()
+    else => @draft.edited(step)
+  }
+}
+
+fn Writer.try_step(edit self, step: Step) {
+  reply = @session.answer(@draft.typed(step))
+  shown = @session.answer("show")
+  clean_copy = @session.answer("quit")
+  expect_numbered(shown.lines, clean_copy.lines)
+  for heading in ["What the complainer", "What the admirer"] {
+    expect listener.section(shown.lines, heading) == listener.section(clean_copy.lines, heading)
+  }
+
+  if @expected(step, clean_copy.lines) is some(next) {
+    if step is :undo { _ = @past.pop() } else { @past.push(@draft) }
+    @draft = next
+    if step is not :say(_, _) { expect_numbered(reply.lines, clean_copy.lines) }
+    expect reply.warnings == clean_copy.warnings
+  } else {
+    expect reply.lines.size == 1
+  }
+
+  was_right = @is_right
+  @is_right = @draft.judge(clean_copy.lines)
+  expect clean_copy.warnings.is_empty() == @is_right
+  expect shown.warnings == clean_copy.warnings
+  if step is :mend | :again or (step is :say(_, _) and was_right) { expect @is_right }
+}
+
+// Each session ends by undoing all that it did, and then trying to undo once more.
+fn hold_session(steps: [Step]) {
+  var writer = Writer {}
+  for step in steps { writer.try_step(step) }
+  for _ in 0..=writer.past.size { writer.try_step(:undo) }
+}
+
+test "someone who only reads the page agrees with the partner" (
+  opening: List<(Side, Topic)>,
+  steps: List<Step>,
+) {
+  hold_session(opening.map(((side, topic)) => Step.say(side, topic)) + steps)
+}
+
+test "an undo after a reword and another change keeps the new words" {
+  hold_session([:say(:both, :sings), :reword(1, :statement(:bakes)), :say(:up, :digs), :undo])
+}
+
+test "a draft of over a hundred lines is numbered all the way down" {
+  var session = Session()
+  for cat in 0..60 { _ = session.answer("both she has cat {cat}") }
+  expect_numbered(session.answer("show").lines, session.answer("quit").lines)
+  expect session.answer("show").lines[2] == "    1  She has cat 0."
+}
