@@ -49,6 +49,29 @@ test "the phrasebook lists every phrase" {
   expect session.answer("phrases").lines.has("  {each(Phrase.all).words}")
 }
 
+test "help prints every command" {
+  var session = Session()
+  verb = each(
+    "down",
+    "up",
+    "both",
+    "neither",
+    "insert",
+    "delete",
+    "move",
+    "swap",
+    "reword",
+    "show",
+    "mend",
+    "again",
+    "undo",
+    "phrases",
+    "help",
+    "quit",
+  )
+  expect session.answer("help").lines.any(line => line.starts_with("  {verb} "))
+}
+
 test "mend repairs what's flagged, and keeps the writer's other edits" {
   var session = with_shortest()
   for line in ["reword 2 I hardly think", "insert 1 and"] { _ = session.answer(line) }

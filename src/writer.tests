@@ -89,26 +89,47 @@ fn lines_of(page: [Text]) -> List<Text> {
   listener.section(page, "Read downward").map(line => listener.bare(line))
 }
 
-// Checks a clean copy against the draft, and returns whether both readings are as the writer asked.
-fn Draft.judge(self, page: [Text]) -> Bool {
-  downward = listener.section(page, "Read downward")
-  upward = listener.section(page, "Read upward")
+fn Draft.number_of(self, words: Str) -> Int {
+  (@lines.find(words) else panic("the statement is on the page")) + 1
+}
+
+// Checks a clean copy against the draft, and returns the flags that it deserves.
+fn Draft.judge(self, page: [Text]) -> List<Text> {
   expect lines_of(page) == @lines
-  expect upward.map(line => listener.bare(line)) == @lines.reversed()
+  expect listener.section(page, "Read upward").map(line => listener.bare(line)) == @lines.reversed()
   expect @lines.filter(line => listener.is_statement(line)).sorted() == @asked.keys().sorted()
 
-  var is_right = true
-  for (poem, speaker, side) in [(downward, "complainer", Side.down), (upward, "admirer", Side.up)] {
-    heard = listener.hear(poem)
+  var flags = List<Text>()
+  for (way, speaker, side) in [("downward", "complainer", Side.down), ("upward", "admirer", :up)] {
+    heard = listener.hear(listener.section(page, "Read {way}"))
     expect listener.section(page, "What the {speaker}") == heard.paraphrase()
-    is_as_asked = @asked.all((words, who) => {
-      heard.beliefs[words].is_affirming == (who == side or who is :both)
-    })
-
-    if not (is_as_asked and heard.is_finished) { is_right = false }
+    for flag in @faults(heard, side) { flags.push("! read {way}, {flag}") }
   }
 
-  is_right
+  flags
+}
+
+// What's wrong with one reading, in the words of a flag up to its quotation.
+fn Draft.faults(self, heard: listener.Hearing, side: Side) -> List<Text> {
+  var faults = List<Text>(), previous = if side is :down { 0 } else { @lines.size + 1 }
+  for words, belief in heard.beliefs {
+    line = @number_of(words)
+    first = if side is :down { previous + 1 } else { previous - 1 }
+    match (belief.is_affirming, @asked[words] == side or @asked[words] is :both) {
+      (none, _) => faults.push("lines {first} to {line} make no sentence")
+      (some(true), false) =>
+        faults.push("line {line} is affirmed, but you asked for it to be denied")
+      (some(false), true) =>
+        faults.push("line {line} is denied, but you asked for it to be affirmed")
+      else => {}
+    }
+
+    previous = line
+  }
+
+  last = if side is :down { @lines.size } else { 1 }
+  if not heard.is_finished { faults.push("the poem is left dangling at line {last}") }
+  faults
 }
 
 // A numbered page has the clean copy's lines, counted from the top in both readings.
@@ -157,16 +178,24 @@ fn Writer.try_step(edit self, step: Step) {
   if @expected(step, clean_copy.lines) is some(next) {
     if step is :undo { _ = @past.pop() } else { @past.push(@draft) }
     @draft = next
-    if step is not :say(_, _) { expect_numbered(reply.lines, clean_copy.lines) }
+    if step is :say(_, topic) {
+      expect reply.lines[0].contains(" at line {@draft.number_of(topic.words())}: ")
+    } else {
+      expect_numbered(reply.lines, clean_copy.lines)
+    }
+
     expect reply.warnings == clean_copy.warnings
   } else {
     expect reply.lines.size == 1
   }
 
-  was_right = @is_right
-  @is_right = @draft.judge(clean_copy.lines)
-  expect clean_copy.warnings.is_empty() == @is_right
+  flags = @draft.judge(clean_copy.lines)
+  expect clean_copy.warnings.map(flag => flag.cut(':').0.lower_ascii()).sorted() == flags.sorted()
   expect shown.warnings == clean_copy.warnings
+
+  was_right = replace(edit @is_right, flags.is_empty())
+  if reply.lines[0].contains("Both readings hold") { expect @is_right }
+  if reply.lines[0].contains("see the flags") { expect not @is_right }
   if step is :mend | :again or (step is :say(_, _) and was_right) { expect @is_right }
 }
 
