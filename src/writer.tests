@@ -1,5 +1,6 @@
 // Random sessions, judged by a model of the writer, who remembers what was asked and otherwise has
 // only the printed replies.
+import random
 import ./listener
 import ./phrases { Phrase }
 import ./sessions { Reply, Session }
@@ -211,6 +212,31 @@ test "someone who only reads the page agrees with the partner" (
   steps: List<Step>,
 ) {
   hold_session(opening.map(((side, topic)) => Step.say(side, topic)) + steps)
+}
+
+fn pick<T: Copy>(edit rng: random.Rng, choices: [T]) -> T { choices[rng.below(choices.size)] }
+
+fn draw_step(edit rng: random.Rng) -> Step {
+  (first, second) = (rng.below(41), rng.below(41))
+  (topic, phrase) = (pick(edit rng, Topic.all), pick(edit rng, Phrase.all))
+  match rng.below(12) {
+    0 | 1 => :say(pick(edit rng, Side.all), topic)
+    2 => :insert(first, phrase)
+    3 => :delete(first)
+    4 => :move(first, second)
+    5 => :swap(first, second)
+    6 | 7 => :reword(first, :statement(topic))
+    8 => :reword(first, :phrase(phrase))
+    9 => :mend
+    10 => :again
+    else => :undo
+  }
+}
+
+// A generated list is usually short, and seldom has a reword that's accepted.
+test "that holds through a long session too" (seed: Int) {
+  var rng = random.new(seed)
+  hold_session(List.filled_by(60, _ => draw_step(edit rng)))
 }
 
 test "an undo after a reword and another change keeps the new words" {
