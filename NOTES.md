@@ -23,7 +23,9 @@
   sentences, begins with a conjunction, or ends with one or with a phrase like "it is untrue that".
 - A statement's final punctuation is dropped. Its first word loses its capital only if it's a common
   word such as "She" or "The", so that names keep theirs.
-- Saying a statement again, in any capitals, replaces it and who believes it.
+- Saying a statement again, in any capitals and however its accents are typed, replaces it and who
+  believes it. A `reword` that would repeat another line's statement is refused. Statements that
+  differ in punctuation or spelling, even "ß" for "ss", are different statements.
 - Adding a statement rewrites the phrases just above and below it, even if the writer chose them.
   `again` rewrites all of them.
 - Deleting a statement's line withdraws the statement. Only what that does to the others is flagged.

@@ -14,6 +14,14 @@ test "saying a statement again changes who believes it" {
   expect session.poem.lines() == [samples.said(:both, "she SINGS")]
 }
 
+test "a statement isn't repeated if its accents are typed another way" {
+  var session = after(["both she digs", "down Éloïse sings"])
+  expect session.answer("both E\u{301}loi\u{308}se sings").lines[0].starts_with("We had that one.")
+  expect session.poem.statements.size == 2
+  expect session.answer("reword 1 E\u{301}loi\u{308}se sings").lines
+    == ["Line 3 already says that."]
+}
+
 test "a line that can't be obeyed gets a reason, and changes nothing" {
   var session = after(["down she sings"])
   before = session.poem

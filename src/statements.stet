@@ -51,7 +51,8 @@ const common_openers: List<Text> = [
 
 // Tidies what the writer typed into a statement's words.
 pub fn parse_words(typed: Str) -> Text {
-  spaced = unicode.words(typed).join(" ")
+  // An accent can be typed in two ways that look the same, which would let a statement in twice.
+  spaced = unicode.nfc(unicode.words(typed).join(" "))
   if spaced.char_list().any(c => c.is_unsafe_to_print()) { fail NotPlain.unprintable }
 
   words = without_final_marks(spaced)
@@ -99,8 +100,12 @@ fn is_left_open(phrase: Phrase, bare: [Text]) -> Bool {
   bare == words or (phrase.words.ends_with(" that") and bare.last_items(words.size) == words)
 }
 
+fn is_letter_or_accent(c: Char) -> Bool {
+  unicode.is_letter(c) or unicode.category(c) is :nonspacing_mark
+}
+
 fn with_ordinary_opening(words: Str) -> Text {
-  (opener, rest) = unicode.split_prefix_where(words, unicode.is_letter)
+  (opener, rest) = unicode.split_prefix_where(words, is_letter_or_accent)
   lowered = unicode.lower(opener)
   if lowered == "i" { return "I{rest}" }
 

@@ -20,6 +20,14 @@ test "names, shouts and abbreviations are kept" {
   expect parse_words(words) == words
 }
 
+test "an accent is stored in one way, however it's typed" {
+  expect parse_words(each("À la mode is her way", "A\u{300} la mode is her way"))
+    == "À la mode is her way"
+
+  // This accent has no single character, and it's still part of the first word.
+  expect parse_words("i\u{307}pek sings") == "i\u{307}pek sings"
+}
+
 test "words that can end a sentence aren't taken for connectives" {
   words = each("I told her so", "she knows that", "she is vain, I suspect", "she stole my land")
   expect parse_words(words) == words
