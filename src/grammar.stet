@@ -75,3 +75,23 @@ pub proof fn only_an_answer_ends_a_sentence(run: [Phrase]) {
     run.size >= 2 and run[run.size - 2].role == :pretense and run[run.size - 1].role == :refusal
   }
 }
+
+spec fn is_hedged(run: [Phrase]) -> Bool { run.any(phrase => phrase.role is :hedge | :doubt) }
+
+// A speaker is tentative just if there's a hedge or a doubt. With no hinge, a statement is affirmed
+// just if its denials cancel.
+pub proof fn hedges_soften_and_denials_cancel(run: [Phrase]) {
+  claim match progress_after(run) {
+    :leading_in(stance) | :refusing(stance) => stance.is_tentative == is_hedged(run)
+    :between_sentences | :asking => not is_hedged(run)
+    :tangled => true
+  }
+
+  claim if run.all(phrase => phrase.role is not :refusal) {
+    if progress_after(run).stance() is some(stance) {
+      stance.affirms == (run.count(phrase => phrase.role is :denial | :doubt) % 2 == 0)
+    }
+  }
+
+  if run.size > 0 { hedges_soften_and_denials_cancel(run[..run.size - 1]) }
+}

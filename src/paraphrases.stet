@@ -1,14 +1,47 @@
 // Says in plain words what each speaker has ended up asserting.
 import ./flags { is_sound }
-import ./grammar { Stance }
+import ./grammar { Stance, progress_after }
 import ./poems { Poem }
 import ./statements { Direction }
 import ./verses
+
+// What the phrases that a speaker reads just before a statement do to it.
+pub spec fn stance_toward(poem: Poem, at: Int, direction: Direction) -> Stance? {
+  require 0 <= at < poem.statements.size
+
+  run = if direction is :downward { poem.gaps[at] } else { poem.gaps[at + 1].reversed() }
+  progress_after(run).stance()
+}
+
+// The sentence that's true to a speaker's stance toward a statement.
+pub spec fn true_sentence(poem: Poem, at: Int, direction: Direction) -> [u8] {
+  require 0 <= at < poem.statements.size
+
+  opening: [u8] = match stance_toward(poem, at, direction) {
+    none => "I can't get out whether "
+    some(Stance { affirms: true, is_tentative: false }) => "I'm sure that "
+    some(Stance { affirms: true, is_tentative: true }) => "I suspect that "
+    some(Stance { affirms: false, is_tentative: true }) => "I doubt that "
+    some(Stance { affirms: false, is_tentative: false }) => "I deny that "
+  }
+
+  words = poem.statements[at].words
+  opening + words.bytes + verses.full_stop(words).bytes
+}
+
+// Each statement has its true sentence, in some order, and there are no others.
+pub spec fn is_true_to(sentences: [Text], poem: Poem, direction: Direction) -> Bool {
+  is_permutation(
+    sentences.map(sentence => sentence.bytes),
+    range_list(0, poem.statements.size).map(at => true_sentence(poem, at, direction)),
+  )
+}
 
 // A speaker's stance toward each statement, from the top of the poem. It comes from the phrases,
 // and not from what the writer asked.
 fn stances(poem: Poem, direction: Direction) -> List<Stance?> {
   claim result.size == poem.statements.size
+  claim every at, stance in result { stance == stance_toward(poem, at, direction) }
   claim if is_sound(poem) {
     every at, statement in poem.statements {
       result[at] is some(stance) and stance.affirms == statement.is_believed(direction)
@@ -41,12 +74,24 @@ fn attitude_of(stance: Stance?) -> Attitude {
 
 // One sentence for each statement.
 pub fn paraphrase(poem: Poem, direction: Direction) -> List<Text> {
+  claim is_true_to(result, poem, direction)
+
   var said = List<(Attitude, Text)>()
   for at, stance in stances(poem, direction) {
-    said.push((attitude_of(stance), poem.statements[at].words))
+    invariant said.size == at
+    invariant every done, pair in said { pair.1.bytes == true_sentence(poem, done, direction) }
+
+    (attitude, words) = (attitude_of(stance), poem.statements[at].words[..])
+    said.push((attitude, "{attitude.opening} {words}{verses.full_stop(words)}"))
   }
 
+  spec in_order = said
+  prove in_order.map(pair => pair.1.bytes)
+    == range_list(0, poem.statements.size).map(at => true_sentence(poem, at, direction))
   if direction is :upward { said.reverse() }
   said.sort_by(pair => Int(pair.0))
-  said.map(((attitude, words)) => "{attitude.opening} {words}{verses.full_stop(words)}")
+  prove is_permutation(said, in_order)
+  proof permutation_map(said, in_order, pair => pair.1.bytes)
+  prove said.map(pair => pair.1).map(sentence => sentence.bytes) == said.map(pair => pair.1.bytes)
+  said.map(pair => pair.1)
 }
