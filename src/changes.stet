@@ -4,12 +4,25 @@ import ./edits
 import ./flags { is_sound }
 import ./partner
 import ./poems { Poem }
-import ./statements { Direction, Statement }
+import ./statements { Direction, Statement, has_no_repeats, is_same, times_said }
 
 const flagged = "Done, but see the flags below. You can edit on, undo, or have me mend it."
 
+// The statement is there just once, with its new believers. The others are as they were, in order.
+pub spec fn is_said_once(before: [Statement], statement: Statement, after: [Statement]) -> Bool {
+  after.filter(other => is_same(other, statement)) == [statement]
+    and after.filter(other => not is_same(other, statement))
+      == before.filter(other => not is_same(other, statement))
+}
+
 // Returns what the partner says about the change.
 pub fn apply(edit poem: Poem, change: Change, seed: Int) -> Text {
+  proved require has_no_repeats(poem.statements)
+  claim has_no_repeats(poem.statements)
+  claim if change is :say(statement) {
+    is_said_once((old poem).statements, statement, poem.statements)
+  }
+
   claim if change is :say(_) and is_sound(old poem) { is_sound(poem) }
   claim if change is :mend | :again {
     is_sound(poem) and is_permutation(poem.statements, (old poem).statements)
@@ -37,19 +50,17 @@ pub fn apply(edit poem: Poem, change: Change, seed: Int) -> Text {
 
 // A statement that's said again replaces itself, so that the writer can change who believes it.
 fn say(edit poem: Poem, statement: Statement, seed: Int) -> Text {
+  proved require has_no_repeats(poem.statements)
   claim if is_sound(old poem) { is_sound(poem) }
-  claim poem.statements.has(statement)
-
-  // No other statement is lost, and none is made up.
-  claim every other in (old poem).statements {
-    other.has_words_of(statement) or poem.statements.has(other)
-  }
-
-  claim every other in poem.statements { other == statement or (old poem).statements.has(other) }
+  claim is_said_once((old poem).statements, statement, poem.statements)
+  claim has_no_repeats(poem.statements)
 
   earlier = poem.statements.find_where(other => other.has_words_of(statement))
   if earlier is some(at) { partner.withdraw(edit poem, at, seed) }
+  proof after_withdrawing((old poem).statements, statement, earlier, poem.statements)
+  spec rest = poem.statements
   at = partner.add(edit poem, statement, seed)
+  proof after_adding(rest, statement, at, poem.statements)
 
   opening = if earlier is none { "Added" } else { "We had that one. It's now" }
   fates = Direction.all.map(direction => fate(statement, direction)).join(", ")
@@ -59,4 +70,57 @@ fn say(edit poem: Poem, statement: Statement, seed: Int) -> Text {
 fn fate(statement: Statement, direction: Direction) -> Text {
   verb = if statement.is_believed(direction) { "affirmed" } else { "denied" }
   "{verb} {direction.name}"
+}
+
+proof fn after_withdrawing(
+  before: [Statement],
+  statement: Statement,
+  earlier: Int?,
+  rest: [Statement],
+) {
+  require has_no_repeats(before)
+  require match earlier {
+    some(at) => 0 <= at < before.size
+      and is_same(before[at], statement)
+      and rest == before[..at] + before[at + 1..]
+    none => rest == before and every other in before { not is_same(other, statement) }
+  }
+
+  claim times_said(rest, statement) == 0
+  claim has_no_repeats(rest)
+  claim rest == before.filter(other => not is_same(other, statement))
+
+  if earlier is some(at) {
+    prove before == before[..at] + [before[at]] + before[at + 1..]
+    prove every said: Statement {
+      times_said(before, said) == times_said(rest, said) + Int(is_same(before[at], said))
+    }
+
+    prove times_said(before, statement) <= 1
+    prove every other in rest { not is_same(other, statement) }
+    prove rest.filter(other => not is_same(other, statement)) == rest
+  }
+}
+
+proof fn after_adding(rest: [Statement], statement: Statement, at: Int, after: [Statement]) {
+  require has_no_repeats(rest), times_said(rest, statement) == 0
+  require 0 <= at <= rest.size and after == rest[..at] + [statement] + rest[at..]
+  claim has_no_repeats(after)
+  claim after.filter(other => is_same(other, statement)) == [statement]
+  claim after.filter(other => not is_same(other, statement)) == rest
+
+  prove every other in rest { not is_same(other, statement) }
+  prove rest == rest[..at] + rest[at..]
+  prove every said: Statement {
+    times_said(after, said) == times_said(rest, said) + Int(is_same(statement, said))
+  }
+
+  prove every said: Statement {
+    if is_same(statement, said) { times_said(rest, said) == 0 }
+  }
+
+  prove rest[..at].filter(other => is_same(other, statement)) == []
+  prove rest[at..].filter(other => is_same(other, statement)) == []
+  prove rest[..at].filter(other => not is_same(other, statement)) == rest[..at]
+  prove rest[at..].filter(other => not is_same(other, statement)) == rest[at..]
 }

@@ -1,9 +1,16 @@
 // The writer's own edits. They do just what they say, even if that breaks the poem.
 import ./commands { Edit, Objection }
-import ./poems { Line }
+import ./poems { Line, times_written }
 import ./statements { Statement }
 
 pub fn applied(take lines: List<Line>, by_hand: Edit) -> List<Line> {
+  // No edit makes a statement appear twice.
+  claim if succeeds {
+    every said: Statement {
+      times_written(result, said) <= max(times_written(old lines, said), 1)
+    }
+  }
+
   match by_hand {
     :insert(number, phrase) => lines.insert(position(number, lines.size + 1), :phrase(phrase))
     :delete(number) => _ = lines.remove(position(number, lines.size))

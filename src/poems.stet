@@ -1,7 +1,7 @@
 // A poem is stored once, and read in two directions.
 import ./grammar { Stance, follow }
 import ./phrases { Phrase }
-import ./statements { Direction, Statement }
+import ./statements { Direction, Statement, is_same, times_said }
 
 pub type Line = statement(Statement) | phrase(Phrase)
 
@@ -10,6 +10,10 @@ pub fn Line.words(self) -> Text {
     :statement(statement) => statement.words
     :phrase(phrase) => phrase.words
   }
+}
+
+pub spec fn times_written(lines: [Line], statement: Statement) -> Int {
+  lines.count(line => line is :statement(other) and is_same(other, statement))
 }
 
 // A gap holds the phrases between two statements, or at an end. Gap n is just above statement n.
@@ -22,8 +26,17 @@ pub type Poem {
 pub fn Poem.empty() -> Poem { Poem {} }
 
 pub fn Poem.of(lines: [Line]) -> Poem {
+  claim every said: Statement {
+    times_said(result.statements, said) == times_written(lines, said)
+  }
+
   var statements = List<Statement>(), gaps = List<List<Phrase>>(), gap = List<Phrase>()
-  for line in lines {
+  for at, line in lines {
+    invariant gaps.size == statements.size
+    invariant every said: Statement {
+      times_said(statements, said) == times_written(lines[..at], said)
+    }
+
     match line {
       :phrase(phrase) => gap.push(phrase)
       :statement(statement) => {
@@ -39,8 +52,14 @@ pub fn Poem.of(lines: [Line]) -> Poem {
 
 // The lines from top to bottom.
 pub fn Poem.lines(self) -> List<Line> {
+  claim every said: Statement { times_written(result, said) == times_said(@statements, said) }
+
   var lines = List<Line>()
   for at, gap in @gaps {
+    invariant every said: Statement {
+      times_written(lines, said) == times_said(@statements[..min(at, @statements.size)], said)
+    }
+
     for phrase in gap { lines.push(:phrase(phrase)) }
     if at < @statements.size { lines.push(:statement(@statements[at])) }
   }

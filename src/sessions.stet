@@ -5,9 +5,11 @@ import ./commands { Change, Command, Objection }
 import ./flags { is_sound }
 import ./pages
 import ./poems { Poem }
+import ./statements { has_no_repeats }
 
 // The changes are all those that made the poem, so that undo can make it again without the last.
 pub type Session { pub readonly poem: Poem, changes: List<Change> = [] }
+  claim has_no_repeats(@poem.statements)
 
 pub data Reply { lines: List<Text> = [], warnings: List<Text> = [], is_last: Bool = false }
 

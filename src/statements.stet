@@ -21,7 +21,22 @@ pub fn Statement.is_believed(self, direction: Direction) -> Bool {
 }
 
 pub fn Statement.has_words_of(self, other: Statement) -> Bool {
+  claim result == is_same(self, other)
+
   unicode.equals_no_case(@words, other.words)
+}
+
+// Two statements are the same if only their capitals and believers differ.
+pub spec fn is_same(one: Statement, other: Statement) -> Bool {
+  unicode.folded(one.words) == unicode.folded(other.words)
+}
+
+pub spec fn times_said(said: [Statement], statement: Statement) -> Int {
+  said.count(other => is_same(other, statement))
+}
+
+pub spec fn has_no_repeats(said: [Statement]) -> Bool {
+  every statement: Statement { times_said(said, statement) <= 1 }
 }
 
 // Why some words can't follow "it is untrue that", or can't end a poem.
