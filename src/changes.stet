@@ -1,7 +1,7 @@
 // Carries out the commands that change the poem.
 import ./commands { Change, Objection }
 import ./edits
-import ./flags { is_sound }
+import ./flags { is_sound, serves }
 import ./partner
 import ./poems { Poem }
 import ./statements { Direction, Statement, has_no_repeats, is_same, times_said }
@@ -15,19 +15,36 @@ pub spec fn is_said_once(before: [Statement], statement: Statement, after: [Stat
       == before.filter(other => not is_same(other, statement))
 }
 
+// What the partner promises about a change. An edit by hand is the writer's own affair.
+pub spec fn is_done(before: Poem, change: Change, after: Poem) -> Bool {
+  match change {
+    :say(statement) => is_said_once(before.statements, statement, after.statements)
+      and is_as_asked(after, statement)
+      and (is_sound(after) or not is_sound(before))
+    :mend => is_sound(after)
+      and after.statements == before.statements
+      and every gap in 0..before.gaps.size {
+        if serves(before, gap) { after.gaps[gap] == before.gaps[gap] }
+      }
+    :again => is_sound(after) and is_permutation(after.statements, before.statements)
+    :by_hand(_) => true
+  }
+}
+
+// Both readings get this statement right, even if the poem is broken elsewhere.
+pub spec fn is_as_asked(poem: Poem, statement: Statement) -> Bool {
+  any at, other in poem.statements {
+    other == statement and serves(poem, at) and serves(poem, at + 1)
+  }
+}
+
 // Returns what the partner says about the change.
 pub fn apply(edit poem: Poem, change: Change, seed: Int) -> Text {
   proved require has_no_repeats(poem.statements)
   claim has_no_repeats(poem.statements)
-  claim if change is :say(statement) {
-    is_said_once((old poem).statements, statement, poem.statements)
-  }
-
-  claim if change is :say(_) and is_sound(old poem) { is_sound(poem) }
-  claim if change is :mend | :again {
-    is_sound(poem) and is_permutation(poem.statements, (old poem).statements)
-  }
-
+  claim is_done(old poem, change, poem)
+  claim if change is :say(_) | :again { succeeds }
+  claim if change is :mend { fails == is_sound(old poem) }
   claim if fails { poem == old poem }
 
   match change {
@@ -53,6 +70,7 @@ fn say(edit poem: Poem, statement: Statement, seed: Int) -> Text {
   proved require has_no_repeats(poem.statements)
   claim if is_sound(old poem) { is_sound(poem) }
   claim is_said_once((old poem).statements, statement, poem.statements)
+  claim is_as_asked(poem, statement)
   claim has_no_repeats(poem.statements)
 
   earlier = poem.statements.find_where(other => other.has_words_of(statement))

@@ -68,6 +68,7 @@ fn best_gap(poem: Poem, statement: Statement) -> Size {
 pub fn add(edit poem: Poem, statement: Statement, seed: Int) -> Size {
   claim if is_sound(old poem) { is_sound(poem) }
   claim result <= (old poem).statements.size
+  claim serves(poem, result) and serves(poem, result + 1)
   claim poem.statements
     == (old poem).statements[..result] + [statement] + (old poem).statements[result..]
 

@@ -15,16 +15,54 @@ pub data Reply { lines: List<Text> = [], warnings: List<Text> = [], is_last: Boo
 
 pub fn Session.new() -> Session { Session { poem: Poem.empty() } }
 
+// Returns none for a blank line.
+fn command_in(typed: [u8]) -> Command? {
+  line = typed.utf8() else fail Objection { message: "I can only read UTF-8." }
+  if unicode.trim(line).is_empty() { none } else { commands.parse(line) }
+}
+
+// What a command does to a session.
+spec fn is_obeyed(before: Session, command: Command, after: Session) -> Bool {
+  match command {
+    :change(change) => changes.is_done(before.poem, change, after.poem)
+    :undo => true
+    :show | :phrases | :help | :quit => after == before
+  }
+}
+
+// Only a mend with nothing to mend, an edit by hand and an undo can be refused.
+spec fn must_obey(poem: Poem, command: Command) -> Bool {
+  match command {
+    :change(:mend) => not is_sound(poem)
+    :change(:by_hand(_)) | :undo => false
+    else => true
+  }
+}
+
 pub fn Session.answer(edit self, typed: [u8]) -> Reply {
+  claim if command_in(typed) returns some(command) {
+    is_obeyed(old self, command, self)
+      and (if must_obey(old @poem, command) { result.warnings.is_empty() == is_sound(@poem) })
+  } else {
+    self == old self
+  }
+
+  // Whatever is typed, the poem never breaks in silence, and there's never a false alarm.
+  claim if not is_sound(@poem) and self != old self { not result.warnings.is_empty() }
+  claim if is_sound(@poem) { result.warnings.is_empty() }
+
   {
-    line = typed.utf8() else fail Objection { message: "I can only read UTF-8." }
-    if unicode.trim(line).is_empty() { Reply {} } else { @obey(commands.parse(line)) }
+    if command_in(typed) is some(command) { @obey(command) } else { Reply {} }
   } catch Objection(objection) {
     Reply { lines: [objection.message] }
   }
 }
 
 pub fn Session.obey(edit self, command: Command) -> Reply {
+  claim is_obeyed(old self, command, self)
+  claim if must_obey(old @poem, command) { succeeds }
+  claim if fails { self == old self }
+
   // Every command that's obeyed is answered with warnings, for just as long as the poem is broken.
   claim if succeeds { result.warnings.is_empty() == is_sound(@poem) }
 
