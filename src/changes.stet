@@ -65,6 +65,15 @@ pub fn apply(edit poem: Poem, change: Change, seed: Int) -> Text {
   }
 }
 
+// The poem that a change makes, or none if it's refused. This lets a claim speak of apply.
+pub fn applied(poem: Poem, change: Change, seed: Int) -> Poem? {
+  proved require has_no_repeats(poem.statements)
+
+  var changed = copy poem
+  _ = apply(edit changed, change, seed) catch _ { return none }
+  changed
+}
+
 // A statement that's said again replaces itself, so that the writer can change who believes it.
 fn say(edit poem: Poem, statement: Statement, seed: Int) -> Text {
   proved require has_no_repeats(poem.statements)

@@ -10,6 +10,17 @@ import ./statements { has_no_repeats }
 // The changes are all those that made the poem, so that undo can make it again without the last.
 pub type Session { pub readonly poem: Poem, changes: List<Change> = [] }
   claim has_no_repeats(@poem.statements)
+  claim made_by(@changes) == @poem
+
+spec fn made_by(history: [Change]) -> Poem? {
+  last = history.last() else return Poem.empty()
+  before = try made_by(history[..history.size - 1])
+  if has_no_repeats(before.statements) {
+    changes.applied(before, last, history.size - 1)
+  } else {
+    none
+  }
+}
 
 pub data Reply { lines: List<Text> = [], warnings: List<Text> = [], is_last: Bool = false }
 
@@ -25,9 +36,22 @@ fn command_in(typed: [u8]) -> Command? {
 spec fn is_obeyed(before: Session, command: Command, after: Session) -> Bool {
   match command {
     :change(change) => changes.is_done(before.poem, change, after.poem)
-    :undo => true
+      and (after == before or after.changes == before.changes + [change])
+    :undo => after.changes == before.changes[..max(before.changes.size - 1, 0)]
     :show | :phrases | :help | :quit => after == before
   }
+}
+
+// Undo puts back the whole session as it was before a change, so the next undo goes further back.
+pub proof fn undo_takes_back_a_change(
+  first: Session,
+  change: Change,
+  changed: Session,
+  undone: Session,
+) {
+  require is_obeyed(first, :change(change), changed) and changed != first
+  require is_obeyed(changed, :undo, undone)
+  claim undone == first
 }
 
 // Only a mend with nothing to mend, an edit by hand and an undo can be refused.
@@ -62,6 +86,8 @@ pub fn Session.obey(edit self, command: Command) -> Reply {
   claim is_obeyed(old self, command, self)
   claim if must_obey(old @poem, command) { succeeds }
   claim if fails { self == old self }
+  claim if command is :undo { fails == (old @changes).is_empty() }
+  claim if succeeds and command is :change(change) { @changes == old @changes + [change] }
 
   // Every command that's obeyed is answered with warnings, for just as long as the poem is broken.
   claim if succeeds { result.warnings.is_empty() == is_sound(@poem) }
@@ -83,16 +109,22 @@ pub fn Session.obey(edit self, command: Command) -> Reply {
 fn Session.is_blank(self) -> Bool { @poem.lines().is_empty() }
 
 fn Session.make(edit self, change: Change) -> List<Text> {
+  claim is_obeyed(old self, :change(change), self)
+
   remark = changes.apply(edit @poem, change, seed: @changes.size)
   @changes.push(change)
   if change is :say(_) { [remark] } else { @with_draft(remark) }
 }
 
 fn Session.undo(edit self) -> List<Text> {
+  claim is_obeyed(old self, :undo, self)
+
   if @changes.pop() is none { fail Objection { message: "There's nothing to undo." } }
 
   @poem = Poem.empty()
   for seed, change in @changes {
+    invariant made_by(@changes[..seed]) == @poem and has_no_repeats(@poem.statements)
+
     _ = changes.apply(edit @poem, change, seed) catch _ { panic("each change has worked before") }
   }
 
