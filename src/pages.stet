@@ -2,9 +2,9 @@
 import ./flags { Flag }
 import ./paraphrases
 import ./phrases { Role }
-import ./poems { Poem }
+import ./poems { Line, Poem }
 import ./statements { Direction }
-import ./verses
+import ./verses { Verse }
 
 pub type Style = numbered | clean
 
@@ -13,19 +13,76 @@ table speaker(direction: Direction) -> Str {
   :upward   => "admirer"
 }
 
-pub fn both_poems(poem: Poem, style: Style) -> List<Text> {
-  var page = List<Text>()
-  for direction in Direction.all {
-    page.append(["", "Read {direction.name}, by the {speaker(direction)}:"])
-    reading = verses.reading(poem, direction)
-    width = "{reading.size}".size
-    for verse in reading {
-      margin = if style is :numbered { "{verse.number}".pad_start(width) + "  " } else { "" }
-      page.push("  {margin}{verse.text()}")
+pub spec fn is_margin(margin: [u8], number: Int, style: Style) -> Bool {
+  match style {
+    :clean => margin == "  "
+    :numbered => any indent in 0..margin.size {
+      margin == repeated_byte(' ', indent) + signed_decimal(number) + "  "
     }
   }
+}
 
-  page
+// The row is a margin and then the line's words, apart from capitals and punctuation.
+pub spec fn is_row_for(row: [u8], line: Line, number: Int, style: Style) -> Bool {
+  any start in 0..=row.size {
+    is_margin(row[..start], number, style) and verses.is_written_as(row[start..], line.words())
+  }
+}
+
+// The page has each line once from the top and once from the bottom, and only headings besides.
+pub spec fn shows_both_ways(page: [Text], lines: [Line], style: Style) -> Bool {
+  upward = lines.size + 2
+  page.size == 2 * upward
+    and page[0] == ""
+    and page[1] == "Read downward, by the complainer:"
+    and page[upward] == ""
+    and page[upward + 1] == "Read upward, by the admirer:"
+    and every at, line in lines {
+      is_row_for(page[2 + at], line, at + 1, style)
+        and is_row_for(page[page.size - 1 - at], line, at + 1, style)
+    }
+}
+
+pub fn both_poems(poem: Poem, style: Style) -> List<Text> {
+  claim shows_both_ways(result, poem.lines(), style)
+
+  one_poem(poem, :downward, style) + one_poem(poem, :upward, style)
+}
+
+fn one_poem(poem: Poem, direction: Direction, style: Style) -> List<Text> {
+  claim result.size == poem.lines().size + 2
+  claim result[0] == "" and result[1] == "Read {direction.name}, by the {speaker(direction)}:"
+  claim every at, line in poem.lines() {
+    is_row_for(
+      result[if direction is :downward { 2 + at } else { result.size - 1 - at }],
+      line,
+      at + 1,
+      style,
+    )
+  }
+
+  reading = verses.reading(poem, direction)
+  width = "{reading.size}".size
+  heading: List<Text> = ["", "Read {direction.name}, by the {speaker(direction)}:"]
+  heading + reading.map(verse => row(verse, width, style))
+}
+
+fn row(verse: Verse, width: Int, style: Style) -> Text {
+  claim if verses.is_mark(verse.mark) { is_row_for(result, verse.line, verse.number, style) }
+
+  margin(verse.number, width, style) + verse.text()
+}
+
+fn margin(number: Int, width: Int, style: Style) -> Text {
+  claim is_margin(result, number, style)
+
+  if style is :clean { return "  " }
+
+  digits = "{number}"
+  spec padding = max(width - digits.char_count(), 0)
+  prove "  ".bytes + repeated_byte(' ', padding) == repeated_byte(' ', padding + 2)
+  prove digits.pad_start(width).bytes == repeated_byte(' ', padding) + signed_decimal(number)
+  "  {digits.pad_start(width)}  "
 }
 
 pub fn both_paraphrases(poem: Poem) -> List<Text> {

@@ -6,6 +6,9 @@ import ./statements { Direction, Statement, is_same, times_said }
 pub type Line = statement(Statement) | phrase(Phrase)
 
 pub fn Line.words(self) -> Text {
+  claim if self is :statement(statement) { result == statement.words }
+  claim if self is :phrase(phrase) { result == phrase.words }
+
   match self {
     :statement(statement) => statement.words
     :phrase(phrase) => phrase.words
@@ -50,12 +53,20 @@ pub fn Poem.of(lines: [Line]) -> Poem {
   Poem { statements, gaps }
 }
 
+// A gap's lines, and the statement below it if there is one.
+pub spec fn Poem.passage(self, gap: Int) -> [Line] {
+  (@gaps.get(gap) else []).map(phrase => Line.phrase(phrase))
+    + if @statements.get(gap) is some(statement) { [Line.statement(statement)] } else { [] }
+}
+
 // The lines from top to bottom.
 pub fn Poem.lines(self) -> List<Line> {
+  claim result == range_list(0, @gaps.size).flat_map(gap => @passage(gap))
   claim every said: Statement { times_written(result, said) == times_said(@statements, said) }
 
   var lines = List<Line>()
   for at, gap in @gaps {
+    invariant lines == range_list(0, at).flat_map(done => @passage(done))
     invariant every said: Statement {
       times_written(lines, said) == times_said(@statements[..min(at, @statements.size)], said)
     }

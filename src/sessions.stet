@@ -110,6 +110,7 @@ fn Session.is_blank(self) -> Bool { @poem.lines().is_empty() }
 
 fn Session.make(edit self, change: Change) -> List<Text> {
   claim is_obeyed(old self, :change(change), self)
+  claim if fails { self == old self }
 
   remark = changes.apply(edit @poem, change, seed: @changes.size)
   @changes.push(change)
@@ -118,6 +119,7 @@ fn Session.make(edit self, change: Change) -> List<Text> {
 
 fn Session.undo(edit self) -> List<Text> {
   claim is_obeyed(old self, :undo, self)
+  claim if fails { self == old self }
 
   if @changes.pop() is none { fail Objection { message: "There's nothing to undo." } }
 

@@ -7,13 +7,39 @@ import ./statements { Direction }
 // A line as it's printed. Its number counts from the top of the poem, in both readings.
 pub data Verse { number: Int, line: Line, is_capitalized: Bool, mark: Text }
 
+pub spec fn is_mark(mark: [u8]) -> Bool { mark is "" | "." | "?" | "..." | "," | ":" }
+
+// The text is the words, with at most one letter changed to its capital.
+pub spec fn differs_by_a_capital(text: [u8], words: Str) -> Bool {
+  text == words.bytes or any at in 0..words.size {
+    words.bytes.decode_char(at) is some((letter, size))
+      and text
+        == words.bytes[..at] + utf8_of(Int(unicode.title_char(letter))) + words.bytes[at + size..]
+  }
+}
+
+// The spec's "apart from capitals and punctuation".
+pub spec fn is_written_as(text: [u8], words: Str) -> Bool {
+  any end in 0..=text.size {
+    differs_by_a_capital(text[..end], words) and is_mark(text[end..])
+  }
+}
+
 pub fn Verse.text(self) -> Text {
+  claim if is_mark(@mark) { is_written_as(result, @line.words()) }
+
   words = @line.words()
-  (if @is_capitalized { capitalized(words) } else { words }) + @mark
+  written = if @is_capitalized { capitalized(words) } else { words }
+  prove (written.bytes + @mark.bytes)[..written.size] == written.bytes
+  prove (written.bytes + @mark.bytes)[written.size..] == @mark.bytes
+  prove differs_by_a_capital(written, @line.words())
+  written + @mark
 }
 
 // Any opening quotation mark is passed over.
 fn capitalized(words: Str) -> Text {
+  claim differs_by_a_capital(result, words)
+
   (opening, rest) = unicode.split_prefix_where(words, unicode.is_punctuation_or_symbol)
   (first, size) = rest.bytes.decode_char(0) else return words
   "{opening}{unicode.title_char(first)}{rest[size..]}"
@@ -21,12 +47,16 @@ fn capitalized(words: Str) -> Text {
 
 // A statement needs no full stop if it ends with a quoted one, as in: she shouts "Stop!"
 pub fn full_stop(words: Str) -> Text {
+  claim result is "" | "."
+
   (unquoted, _) = unicode.split_suffix_where(words, c => c is '"' | '\'' | '”' | '’')
   if unquoted.last_bytes(1) is "." | "!" | "?" { "" } else { "." }
 }
 
 // The progress is the speaker's once the line has been read.
 fn mark_after(line: Line, progress: Progress, is_last: Bool) -> Text {
+  claim is_mark(result)
+
   match line {
     :statement(statement) => full_stop(statement.words)
     :phrase(_) if progress is :between_sentences => "."
@@ -37,9 +67,23 @@ fn mark_after(line: Line, progress: Progress, is_last: Bool) -> Text {
 }
 
 pub fn reading(poem: Poem, direction: Direction) -> List<Verse> {
+  claim result.size == poem.lines().size
+  claim every done, verse in result {
+    verse.number == (if direction is :downward { done + 1 } else { result.size - done })
+      and verse.line == poem.lines()[verse.number - 1]
+      and is_mark(verse.mark)
+  }
+
   lines = poem.lines()
   var verses = List<Verse>(), progress = Progress.between_sentences
   for done in 0..lines.size {
+    invariant verses.size == done
+    invariant every earlier, verse in verses {
+      verse.number == (if direction is :downward { earlier + 1 } else { lines.size - earlier })
+        and verse.line == lines[verse.number - 1]
+        and is_mark(verse.mark)
+    }
+
     at = if direction is :downward { done } else { lines.size - 1 - done }
     is_capitalized = progress is :between_sentences
     progress = match lines[at] {
