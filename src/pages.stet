@@ -44,15 +44,15 @@ pub spec fn shows_both_ways(page: [Text], lines: [Line], style: Style) -> Bool {
 }
 
 pub fn both_poems(poem: Poem, style: Style) -> List<Text> {
-  claim shows_both_ways(result, poem.lines(), style)
+  claim shows_both_ways(result, poem.layout(), style)
 
   one_poem(poem, :downward, style) + one_poem(poem, :upward, style)
 }
 
 fn one_poem(poem: Poem, direction: Direction, style: Style) -> List<Text> {
-  claim result.size == poem.lines().size + 2
+  claim result.size == poem.layout().size + 2
   claim result[0] == "" and result[1] == "Read {direction.name}, by the {speaker(direction)}:"
-  claim every at, line in poem.lines() {
+  claim every at, line in poem.layout() {
     is_row_for(
       result[if direction is :downward { 2 + at } else { result.size - 1 - at }],
       line,
@@ -85,11 +85,54 @@ fn margin(number: Int, width: Int, style: Style) -> Text {
   "  {digits.pad_start(width)}  "
 }
 
+// Under a heading, the rows are an indented paraphrase that's true to this reading.
+pub spec fn shows_paraphrase(rows: [Text], poem: Poem, direction: Direction) -> Bool {
+  rows.size == poem.statements.size + 2
+    and rows[0] == ""
+    and rows[1]
+      == (if direction is :downward {
+        "What the complainer has said:"
+      } else {
+        "What the admirer has said:"
+      })
+    and rows[2..].all(row => row.starts_with("  "))
+    and paraphrases.is_true_to(rows[2..].map(row => row.bytes[min(2, row.size)..]), poem, direction)
+}
+
+pub spec fn shows_both_paraphrases(page: [Text], poem: Poem) -> Bool {
+  shows_paraphrase(page[..page.size / 2], poem, :downward)
+    and shows_paraphrase(page[page.size / 2..], poem, :upward)
+}
+
 pub fn both_paraphrases(poem: Poem) -> List<Text> {
-  Direction.all.flat_map(direction => {
-    heading: List<Text> = ["", "What the {speaker(direction)} has said:"]
-    heading + paraphrases.paraphrase(poem, direction).map(sentence => "  {sentence}")
-  })
+  claim shows_both_paraphrases(result, poem)
+
+  one_paraphrase(poem, :downward) + one_paraphrase(poem, :upward)
+}
+
+fn one_paraphrase(poem: Poem, direction: Direction) -> List<Text> {
+  claim shows_paraphrase(result, poem, direction)
+
+  heading: List<Text> = ["", "What the {speaker(direction)} has said:"]
+  sentences = paraphrases.paraphrase(poem, direction)
+  rows = sentences.map(sentence => "  {sentence}")
+  prove rows.map(row => row.bytes[min(2, row.size)..]) == sentences.map(sentence => sentence.bytes)
+  prove (heading + rows)[2..] == rows
+  heading + rows
+}
+
+// The two poems, and then the two paraphrases.
+pub spec fn shows_everything(page: [Text], poem: Poem, style: Style) -> Bool {
+  middle = page.size - 2 * (poem.statements.size + 2)
+  middle >= 0
+    and shows_both_ways(page[..middle], poem.layout(), style)
+    and shows_both_paraphrases(page[middle..], poem)
+}
+
+pub fn everything(poem: Poem, style: Style) -> List<Text> {
+  claim shows_everything(result, poem, style)
+
+  both_poems(poem, style) + both_paraphrases(poem)
 }
 
 // One line for each flag.

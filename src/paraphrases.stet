@@ -30,9 +30,9 @@ pub spec fn true_sentence(poem: Poem, at: Int, direction: Direction) -> [u8] {
 }
 
 // Each statement has its true sentence, in some order, and there are no others.
-pub spec fn is_true_to(sentences: [Text], poem: Poem, direction: Direction) -> Bool {
+pub spec fn is_true_to(sentences: [[u8]], poem: Poem, direction: Direction) -> Bool {
   is_permutation(
-    sentences.map(sentence => sentence.bytes),
+    sentences,
     range_list(0, poem.statements.size).map(at => true_sentence(poem, at, direction)),
   )
 }
@@ -74,7 +74,7 @@ fn attitude_of(stance: Stance?) -> Attitude {
 
 // One sentence for each statement.
 pub fn paraphrase(poem: Poem, direction: Direction) -> List<Text> {
-  claim is_true_to(result, poem, direction)
+  claim is_true_to(result.map(sentence => sentence.bytes), poem, direction)
 
   var said = List<(Attitude, Text)>()
   for at, stance in stances(poem, direction) {

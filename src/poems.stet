@@ -59,9 +59,11 @@ pub spec fn Poem.passage(self, gap: Int) -> [Line] {
     + if @statements.get(gap) is some(statement) { [Line.statement(statement)] } else { [] }
 }
 
+pub spec fn Poem.layout(self) -> [Line] { range_list(0, @gaps.size).flat_map(gap => @passage(gap)) }
+
 // The lines from top to bottom.
 pub fn Poem.lines(self) -> List<Line> {
-  claim result == range_list(0, @gaps.size).flat_map(gap => @passage(gap))
+  claim result == @layout()
   claim every said: Statement { times_written(result, said) == times_said(@statements, said) }
 
   var lines = List<Line>()

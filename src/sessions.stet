@@ -54,6 +54,20 @@ pub proof fn undo_takes_back_a_change(
   claim undone == first
 }
 
+// What a command that's obeyed shows of the poem, unless that's blank.
+spec fn is_shown(lines: [Text], command: Command, poem: Poem) -> Bool {
+  poem.layout().is_empty() or match command {
+    :show => pages.shows_everything(lines, poem, :numbered)
+    :quit => pages.shows_everything(lines, poem, :clean)
+    :change(:say(_)) | :phrases | :help => true
+    :change(_) | :undo => has_draft(lines, poem)
+  }
+}
+
+spec fn has_draft(lines: [Text], poem: Poem) -> Bool {
+  lines.size > 0 and pages.shows_both_ways(lines[1..], poem.layout(), :numbered)
+}
+
 // Only a mend with nothing to mend, an edit by hand and an undo can be refused.
 spec fn must_obey(poem: Poem, command: Command) -> Bool {
   match command {
@@ -71,6 +85,10 @@ pub fn Session.answer(edit self, typed: [u8]) -> Reply {
     self == old self
   }
 
+  claim if command_in(typed) returns some(command) {
+    if must_obey(old @poem, command) or self != old self { is_shown(result.lines, command, @poem) }
+  }
+
   // Whatever is typed, the poem never breaks in silence, and there's never a false alarm.
   claim if not is_sound(@poem) and self != old self { not result.warnings.is_empty() }
   claim if is_sound(@poem) { result.warnings.is_empty() }
@@ -85,6 +103,7 @@ pub fn Session.answer(edit self, typed: [u8]) -> Reply {
 pub fn Session.obey(edit self, command: Command) -> Reply {
   claim is_obeyed(old self, command, self)
   claim if must_obey(old @poem, command) { succeeds }
+  claim if succeeds { is_shown(result.lines, command, @poem) }
   claim if fails { self == old self }
   claim if command is :undo { fails == (old @changes).is_empty() }
   claim if succeeds and command is :change(change) { @changes == old @changes + [change] }
@@ -96,11 +115,11 @@ pub fn Session.obey(edit self, command: Command) -> Reply {
     :change(change) => @make(change)
     :undo => @undo()
     :show if @is_blank() => ["There's no poem yet. Try: down she steals my apples"]
-    :show => pages.both_poems(@poem, :numbered) + pages.both_paraphrases(@poem)
+    :show => pages.everything(@poem, :numbered)
     :phrases => pages.phrasebook()
     :help => commands.help.lines().map(line => Text(line))
     :quit if @is_blank() => []
-    :quit => pages.both_poems(@poem, :clean) + pages.both_paraphrases(@poem)
+    :quit => pages.everything(@poem, :clean)
   }
 
   Reply { lines, warnings: pages.warnings(@poem), is_last: command is :quit }
@@ -110,6 +129,7 @@ fn Session.is_blank(self) -> Bool { @poem.lines().is_empty() }
 
 fn Session.make(edit self, change: Change) -> List<Text> {
   claim is_obeyed(old self, :change(change), self)
+  claim if succeeds { is_shown(result, :change(change), @poem) }
   claim if fails { self == old self }
 
   remark = changes.apply(edit @poem, change, seed: @changes.size)
@@ -119,6 +139,8 @@ fn Session.make(edit self, change: Change) -> List<Text> {
 
 fn Session.undo(edit self) -> List<Text> {
   claim is_obeyed(old self, :undo, self)
+  claim fails == (old @changes).is_empty()
+  claim if succeeds { is_shown(result, :undo, @poem) }
   claim if fails { self == old self }
 
   if @changes.pop() is none { fail Objection { message: "There's nothing to undo." } }
@@ -135,6 +157,8 @@ fn Session.undo(edit self) -> List<Text> {
 
 // Line numbers may have moved, so the writer needs to see them again.
 fn Session.with_draft(self, remark: Str) -> List<Text> {
+  claim @poem.layout().is_empty() or has_draft(result, @poem)
+
   var lines: List<Text> = [remark]
   if not @is_blank() { lines.append(pages.both_poems(@poem, :numbered)) }
   lines

@@ -67,10 +67,10 @@ fn mark_after(line: Line, progress: Progress, is_last: Bool) -> Text {
 }
 
 pub fn reading(poem: Poem, direction: Direction) -> List<Verse> {
-  claim result.size == poem.lines().size
+  claim result.size == poem.layout().size
   claim every done, verse in result {
     verse.number == (if direction is :downward { done + 1 } else { result.size - done })
-      and verse.line == poem.lines()[verse.number - 1]
+      and verse.line == poem.layout()[verse.number - 1]
       and is_mark(verse.mark)
   }
 
