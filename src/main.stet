@@ -15,7 +15,14 @@ const greeting = """
   Then type show, or help for more.
   """
 
+spec fn as_printed(lines: [Text]) -> [u8] { lines.flat_map(line => line.bytes + "\n") }
+
 fn print(reply: Reply) {
+  claim io.printed()
+    == as_printed(reply.lines)
+      + (if reply.warnings.is_empty() { "" } else { "\n" }).bytes
+      + as_printed(reply.warnings)
+
   for line in reply.lines { Console.print(line) }
   if not reply.warnings.is_empty() { Console.print("") }
   for warning in reply.warnings { Console.print(warning) }
@@ -23,6 +30,10 @@ fn print(reply: Reply) {
 
 // Returns the last reply. The end of the input is the same as quit.
 fn converse() -> Reply {
+  // Every reply is printed.
+  claim after Session.answer(_, _) returned answered { print(answered) called }
+  claim if succeeds { last print(printed) returned _ and printed == result }
+
   var session = Session(), input = io.stdin()
   loop {
     reply = match input.read_line() {

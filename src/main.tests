@@ -50,6 +50,14 @@ test "no input makes no poem, and an argument is refused" with scenarios {
   })
 }
 
+test "a flag is printed after each edit, and a poem that's put right exits with 0" with scenarios {
+  with_tool(() => {
+    ended = run_command("", input: "both it rains\ninsert 2 and\ninsert 1 but\nundo\nundo\n")
+    expect ended.exit_code == 0
+    expect ended.stdout.lines().count(line => line.starts_with("! ")) == 1 + 2 + 1
+  })
+}
+
 test "a poem that's still flagged at the end exits with 1" with scenarios {
   with_tool(() => {
     ended = run_command("", input: "both it rains\ninsert 2 and\n")
