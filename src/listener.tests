@@ -50,15 +50,20 @@ pub data Hearing { beliefs: Map<Text, Belief>, is_finished: Bool }
 // A sentence that makes no sense doesn't stop the listener from following the next one.
 pub fn hear(poem: [Text]) -> Hearing {
   var beliefs = Map<Text, Belief>(), sentence = List<Text>()
-  for line in poem {
-    if sentence.is_empty() { expect line[0] is 'A'..='Z' }
+  for at, line in poem {
+    expect (line[0] is 'A'..='Z') == (sentence.is_empty() or line.starts_with("I "))
     if is_statement(line) {
       expect line.ends_with(".")
       beliefs[bare(line)] = belief_after(sentence.map(lead => bare(lead)))
       sentence.clear()
     } else {
       sentence.push(line)
-      if is_aside(sentence) { sentence.clear() }
+      expect line.ends_with("?") == (sentence.size == 1 and pretenses.has(bare(line)))
+      if is_aside(sentence) {
+        sentence.clear()
+      } else if line.ends_with(".") {
+        expect at == poem.size - 1 and line.ends_with("...")
+      }
     }
   }
 
