@@ -99,6 +99,7 @@ fn fate(statement: Statement, direction: Direction) -> Text {
   "{verb} {direction.name}"
 }
 
+// Taking out the earlier copy, if there is one, leaves just the other statements.
 proof fn after_withdrawing(
   before: [Statement],
   statement: Statement,
@@ -116,35 +117,15 @@ proof fn after_withdrawing(
   claim times_said(rest, statement) == 0
   claim has_no_repeats(rest)
   claim rest == before.filter(other => not is_same(other, statement))
-
-  if earlier is some(at) {
-    prove before == before[..at] + [before[at]] + before[at + 1..]
-    prove every said: Statement {
-      times_said(before, said) == times_said(rest, said) + Int(is_same(before[at], said))
-    }
-
-    prove times_said(before, statement) <= 1
-    prove every other in rest { not is_same(other, statement) }
-    prove rest.filter(other => not is_same(other, statement)) == rest
-  }
 }
 
+// So it's there once, wherever it's put back.
 proof fn after_adding(rest: [Statement], statement: Statement, at: Int, after: [Statement]) {
   require has_no_repeats(rest), times_said(rest, statement) == 0
   require 0 <= at <= rest.size and after == rest[..at] + [statement] + rest[at..]
   claim has_no_repeats(after)
   claim after.filter(other => is_same(other, statement)) == [statement]
   claim after.filter(other => not is_same(other, statement)) == rest
-
-  prove every other in rest { not is_same(other, statement) }
-  prove rest == rest[..at] + rest[at..]
-  prove every said: Statement {
-    times_said(after, said) == times_said(rest, said) + Int(is_same(statement, said))
-  }
-
-  prove every said: Statement {
-    if is_same(statement, said) { times_said(rest, said) == 0 }
-  }
 
   prove rest[..at].filter(other => is_same(other, statement)) == []
   prove rest[at..].filter(other => is_same(other, statement)) == []

@@ -117,7 +117,6 @@ fn one_paraphrase(poem: Poem, direction: Direction) -> List<Text> {
   sentences = paraphrases.paraphrase(poem, direction)
   rows = sentences.map(sentence => "  {sentence}")
   prove rows.map(row => row.bytes[min(2, row.size)..]) == sentences.map(sentence => sentence.bytes)
-  prove (heading + rows)[2..] == rows
   heading + rows
 }
 

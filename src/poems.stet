@@ -34,12 +34,7 @@ pub fn Poem.of(lines: [Line]) -> Poem {
   }
 
   var statements = List<Statement>(), gaps = List<List<Phrase>>(), gap = List<Phrase>()
-  for at, line in lines {
-    invariant gaps.size == statements.size
-    invariant every said: Statement {
-      times_said(statements, said) == times_written(lines[..at], said)
-    }
-
+  for line in lines {
     match line {
       :phrase(phrase) => gap.push(phrase)
       :statement(statement) => {

@@ -12,6 +12,7 @@ pub type Session { pub readonly poem: Poem, changes: List<Change> = [] }
   claim has_no_repeats(@poem.statements)
   claim made_by(@changes) == @poem
 
+// The poem that these changes make from nothing, or none if one of them is refused.
 spec fn made_by(history: [Change]) -> Poem? {
   last = history.last() else return Poem.empty()
   before = try made_by(history[..history.size - 1])

@@ -7,6 +7,7 @@ import ./statements { Direction }
 // A line as it's printed. Its number counts from the top of the poem, in both readings.
 pub data Verse { number: Int, line: Line, is_capitalized: Bool, mark: Text }
 
+// The punctuation that a reading may put after a line.
 pub spec fn is_mark(mark: [u8]) -> Bool { mark is "" | "." | "?" | "..." | "," | ":" }
 
 // The text is the words, with at most one letter changed to its capital.
