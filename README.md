@@ -52,22 +52,42 @@ Nothing is saved. It exits with 1 if the poem is still flagged at the end, and w
 an argument or can't read its input.
 
 ## What's proved
-The proofs are about the stored poem, as the small grammar in src/grammar.stet understands it. A
-poem is *sound* if each statement is affirmed or denied in each direction as you asked, and both
-readings end at the end of a sentence.
+The proofs run from a command, once it has been read, to the text that's printed in reply. They take
+a poem to mean what the small grammar in src/grammar.stet says that it means. A poem is *sound* if
+each statement is affirmed or denied in each direction as you asked, and both readings end at the
+end of a sentence.
 
-- Adding a statement keeps a sound poem sound, and `mend` and `again` make any poem sound.
-- Those three lose no statement and make none up, except that a statement that's said again
-  replaces itself. `mend` keeps their order, and every run of phrases that works.
+- The two printed poems have the same lines in opposite order, apart from one capital and a final
+  mark on each. That holds in the clean copy and in the draft, where each line has its own number.
+  They're the poem as it stands, after `show`, `quit`, an edit, `mend`, `again` or `undo`.
+- Adding a statement keeps a sound poem sound. Even in a broken poem, the new statement is right in
+  both readings. `mend` and `again` make any poem sound.
 - A sound poem never ends on a connective, a denial or a hedge, in either direction.
-- The reply to every command that's obeyed has a flag if, and only if, the poem isn't sound.
-- Before capitals and punctuation are added, the upward poem is the downward one's lines reversed.
+- Adding, `mend` and `again` lose no statement and make none up, except that a statement that's said
+  again replaces itself. Adding and `mend` keep the others in order, and `mend` keeps every run of
+  phrases that works. None of them is refused, except a `mend` of a sound poem.
+- No statement is ever in the poem twice, in any capitals, even after an edit or an `undo`.
+- The reply to every command that's obeyed has a flag if, and only if, the poem isn't sound. A line
+  that's refused changes nothing.
+- Each paraphrase has one sentence for each statement, and no others. It says whether the speaker is
+  sure, suspects, doubts, denies or makes no sense, going by the phrases alone, even in a broken
+  poem. A speaker who makes sense is tentative just if there's a hedge or a doubt.
+- `undo` puts back the poem from before the last change, and so on back to the start.
+- Every reply is printed whole, with its flags.
+
+The proofs are about calls that return, so they don't rule out a crash or running out of memory.
+`undo` replays the earlier changes, and checks at run time that each one works again.
 
 ## What's only tested
-- That the printed page matches the stored poem, and that the paraphrases match the page. Random
-  sessions are judged by a separate model that sees only the printed text.
-- Capitals and punctuation, the wording and line numbers of flags, reading commands and
-  statements, edits by hand, `undo`, and that the partner uses as few hinges as it can.
+- That the grammar, and the role that the phrasebook gives each phrase, match the English. A separate
+  model of a listener, who sees only the printed text, judges every phrase, every pair of phrases,
+  and random sessions that use every kind of change.
+- Reading commands and statements, which includes who believes a statement, and storing an accent
+  the same way however it's typed.
+- That an edit by hand does just what it says, and which edits are refused.
+- Which capital and mark a line gets, the order of a paraphrase's sentences, the wording and line
+  numbers of flags and of remarks such as "Both readings hold", and the exit code.
+- That the partner uses as few hinges as it can.
 
 The program doesn't understand your statements. It refuses the common ways of not being plain, such
 as a question or a final "and", but it can't tell that one is half a sentence or contradicts another.
