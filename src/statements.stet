@@ -99,7 +99,7 @@ fn ends_sentence(word: Str) -> Bool {
   stem = word.strip_suffix(".") else return word.last_bytes(1) is "!" | "?" | ";"
 
   // As in "J." and "a.m."
-  is_initial = (stem.char_count() == 1 and stem != "I") or stem.has('.')
+  is_initial = (stem.char_count() == 1 and stem is not "I" | "i") or stem.has('.')
   not is_initial and not abbreviations.has(unicode.lower(stem))
 }
 

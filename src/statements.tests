@@ -39,6 +39,7 @@ test "what a denial couldn't attach to is refused" {
   expect parse_words(each("is she kind?", "is she kind?!")) fails :question
   expect parse_words(each("She sings. She dances.", "she sings; I weep")) fails :several_sentences
   expect parse_words(each("she said no. I wept", "so do I. We sing")) fails :several_sentences
+  expect parse_words(each("so do i. we sing", "i. a")) fails :several_sentences
   expect parse_words("But she sings") fails :leans_back
 }
 
