@@ -63,9 +63,9 @@ end of a sentence.
 - Adding a statement keeps a sound poem sound. Even in a broken poem, the new statement is right in
   both readings. `mend` and `again` make any poem sound.
 - A sound poem never ends on a connective, a denial or a hedge, in either direction.
-- Adding, `mend` and `again` lose no statement and make none up, except that a statement that's said
-  again replaces itself. Adding and `mend` keep the others in order, and `mend` keeps every run of
-  phrases that works. None of them is refused, except a `mend` of a sound poem.
+- Adding, `mend` and `again` lose no statement and make none up, except that a statement that's
+  said again replaces itself. Adding and `mend` keep the others in order, and `mend` keeps every run
+  of phrases that works. None of them is refused, except a `mend` of a sound poem.
 - No statement is ever in the poem twice, in any capitals, even after an edit or an `undo`.
 - The reply to every command that's obeyed has a flag if, and only if, the poem isn't sound. A line
   that's refused changes nothing.
@@ -79,9 +79,9 @@ The proofs are about calls that return, so they don't rule out a crash or runnin
 `undo` replays the earlier changes, and checks at run time that each one works again.
 
 ## What's only tested
-- That the grammar, and the role that the phrasebook gives each phrase, match the English. A separate
-  model of a listener, who sees only the printed text, judges every phrase, every pair of phrases,
-  and random sessions that use every kind of change.
+- That the grammar, and the role that the phrasebook gives each phrase, match the English. A
+  separate model of a listener, who sees only the printed text, judges every phrase, every pair of
+  phrases, and random sessions that use every kind of change.
 - Reading commands and statements, which includes who believes a statement, and storing an accent
   the same way however it's typed.
 - That an edit by hand does just what it says, and which edits are refused.
