@@ -43,6 +43,16 @@ test "what a denial couldn't attach to is refused" {
   expect parse_words("But she sings") fails :leans_back
 }
 
+test "a second sentence is refused, even if the first has an unusual ending" {
+  words = each(
+    "She lives at number 9. She is loud.",
+    "She mows at 6 a.m. She is loud.",
+    `She shouts "Stop!" She throws things.`,
+    "She sings.She dances.",
+  )
+  expect parse_words(words) fails :several_sentences
+}
+
 test "a statement that would dangle is refused" {
   words = each("she sings and", "she sings, BUT...", "I say it is untrue that", "The truth is")
   expect parse_words(words) fails :dangles
