@@ -1,0 +1,74 @@
+// Statements that are built from known parts, so that it's known whether each one is plain. They're
+// offered as a writer would, both as a new line and as a rewording.
+import ./sessions { Session }
+
+fn is_taken(words: Str) -> Bool {
+  var session = Session()
+  _ = session.answer("down she digs")
+  before = session.poem
+
+  var reworded = copy session
+  _ = session.answer("up {words}")
+  _ = reworded.answer("reword 1 {words}")
+  expect (session.poem == before) == (reworded.poem == before)
+  session.poem != before
+}
+
+// Each is one sentence. They end in different ways, and some have a stop inside.
+const sentences: List<Text> = [
+  "She sings",
+  "She can't",
+  "She lives at No. 9",
+  "She owes me $3.50",
+  "She mows at 6 a.m",
+  "She lives on Elm St",
+  "We need a plan B",
+  "The parcels are from Amazon.com",
+  "So do I",
+  "Her Ph.D. is in moles",
+  "It is Dr. He's dog",
+  "Her lodger is J. A. Lee",
+  "My cat fled to L.A",
+  `She shouts "Stop!" at my cat`,
+  "At 6 a.m. she mows",
+  "At 6 a.m., I hear her",
+  "She is... unusual",
+  "The U.S. Navy trained her",
+  "SHE MOWS AT 6 A.M. ON SUNDAYS",
+]
+
+const stops: List<Text> = [".", "!", "?", ";", "...", "…", "?!"]
+
+const enclosures: List<(Text, Text)> = [
+  ("", ""),
+  (`"`, `"`),
+  ("'", "'"),
+  ("“", "”"),
+  ("‘", "’"),
+  ("«", "»"),
+  ("(", ")"),
+  ("[", "]"),
+]
+
+test "one sentence is taken" { expect is_taken(each(sentences) + each("", ".", "!", "...")) }
+
+test "two sentences are refused, however the first one ends" {
+  (first, second) = (each(sentences), each("She bakes", "It's a shame", "I weep", "The dog digs"))
+  for stop in stops {
+    for (opening, closing) in enclosures {
+      expect not is_taken("{opening}{first}{stop}{closing} {second}")
+    }
+  }
+}
+
+test "two sentences are refused with no space between them" {
+  first = each("She sings", "She can't", "She lives at No. 19", "She owes me $3.50")
+  expect not is_taken(first + each(stops) + each("She bakes", "It's a shame", "I weep"))
+}
+
+test "a plain stop ends a sentence, whatever follows it" {
+  first = each("she sings", "she has 5", "she owes me $3.50", "she sells on Amazon.com")
+  expect not is_taken(
+    first + each(". ", "! ", "? ", "; ", ";") + each("she bakes", "Margaret bakes")
+  )
+}
