@@ -21,6 +21,9 @@
 - The partner never writes "but", "yet" or "all the same", since it can't tell what contrasts.
 - A statement is refused if it has no words, has an unprintable character, is a question or several
   sentences, begins with a conjunction, or ends with one or with a phrase like "it is untrue that".
+- After an abbreviation, a new sentence begins at "I" or at a common word with a capital, such as
+  "She". After a quoted stop or an ellipsis, it begins at any word with a capital. So "at 6 a.m. I
+  hear her" is refused, unless it has a comma.
 - A statement's final punctuation is dropped. Its first word loses its capital only if it's a common
   word such as "She" or "The", so that names keep theirs.
 - Saying a statement again, in any capitals and however its accents are typed, replaces it and who

@@ -1,6 +1,7 @@
 // The writer's plain statements, and who believes them.
 import unicode
 import ./phrases { Phrase, bare_words }
+import ./sentences
 
 // The complainer reads downward, and the admirer reads upward.
 pub type Direction = downward | upward
@@ -44,7 +45,7 @@ pub table NotPlain  | message: Str {
   no_words          | "A statement needs some words, as in: she steals my apples"
   unprintable       | "That has a character that I can't print."
   question          | "I can't deny a question. Please make it a statement."
-  several_sentences | "One sentence at a time, please: a denial only reaches the first."
+  several_sentences | "One sentence at a time, please: a denial only reaches the first. If that is just one, leave out the stop in its middle."
   leans_back        | "That begins with a connective. Please leave the joining to me."
   dangles           | "That ends on a connective, so a reading could be left dangling."
 }
@@ -52,16 +53,6 @@ pub table NotPlain  | message: Str {
 // "That", "so" and "yet" aren't here, since they can end a sentence: "I told her so".
 const conjunctions: List<Text> = [
   "and", "but", "or", "nor", "because", "although", "unless", "whereas", "if", "whether",
-]
-
-const abbreviations: List<Text> = ["mr", "mrs", "ms", "mx", "dr", "prof", "rev", "st"]
-
-// First words that are surely not names, and so lose their capital in the middle of a sentence.
-const common_openers: List<Text> = [
-  "she", "her", "hers", "he", "his", "it", "its", "we", "our", "they", "their", "you", "your", "my",
-  "the", "a", "an", "this", "that", "these", "those", "there", "no", "nobody", "nothing", "none",
-  "every", "everyone", "everybody", "everything", "each", "all", "some", "someone", "something",
-  "in", "on", "at", "when", "if",
 ]
 
 // Tidies what the writer typed into a statement's words.
@@ -74,7 +65,7 @@ pub fn parse_words(typed: Str) -> Text {
   bare = bare_words(words)
   [first, ..] = bare else fail NotPlain.no_words
   if words.ends_with("?") { fail NotPlain.question }
-  if has_sentence_break(words) { fail NotPlain.several_sentences }
+  if sentences.has_several(words) { fail NotPlain.several_sentences }
   if first is "and" | "but" | "or" | "nor" | "yet" { fail NotPlain.leans_back }
   if ends_unfinished(bare) { fail NotPlain.dangles }
 
@@ -83,24 +74,6 @@ pub fn parse_words(typed: Str) -> Text {
 
 fn without_final_marks(text: Str) -> Str {
   unicode.split_suffix_where(text, c => " .!,;:…-–—".char_list().has(c)).0
-}
-
-fn has_sentence_break(text: Str) -> Bool {
-  words = unicode.words(text)
-  for at in 1..words.size {
-    is_house_number = words[at - 1].lower_ascii() == "no." and words[at][0].is_digit()
-    if ends_sentence(words[at - 1]) and not is_house_number { return true }
-  }
-
-  false
-}
-
-fn ends_sentence(word: Str) -> Bool {
-  stem = word.strip_suffix(".") else return word.last_bytes(1) is "!" | "?" | ";"
-
-  // As in "J." and "a.m."
-  is_initial = (stem.char_count() == 1 and stem is not "I" | "i") or stem.has('.')
-  not is_initial and not abbreviations.has(unicode.lower(stem))
 }
 
 fn ends_unfinished(bare: [Text]) -> Bool {
@@ -115,15 +88,12 @@ fn is_left_open(phrase: Phrase, bare: [Text]) -> Bool {
   bare == words or (phrase.words.ends_with(" that") and bare.last_items(words.size) == words)
 }
 
-fn is_letter_or_accent(c: Char) -> Bool {
-  unicode.is_letter(c) or unicode.category(c) is :nonspacing_mark
-}
-
+// A first word that's surely not a name loses its capital.
 fn with_ordinary_opening(words: Str) -> Text {
-  (opener, rest) = unicode.split_prefix_where(words, is_letter_or_accent)
+  (opener, rest) = sentences.split_opener(words)
   lowered = unicode.lower(opener)
   if lowered == "i" { return "I{rest}" }
 
-  is_shouted = opener.size > 1 and opener == unicode.upper(opener)
-  if common_openers.has(lowered) and not is_shouted { "{lowered}{rest}" } else { words }
+  is_common = sentences.is_capitalized(opener) and sentences.common_openers.has(lowered)
+  if is_common { "{lowered}{rest}" } else { words }
 }

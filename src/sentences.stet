@@ -1,0 +1,90 @@
+// Tells where a sentence ends and another begins, going by stops and capitals.
+import unicode
+import ./phrases { bare_words }
+
+// First words that are surely not names. With a capital, one of them begins a sentence.
+pub const common_openers: List<Text> = [
+  "she", "her", "hers", "he", "his", "it", "its", "we", "our", "they", "their", "you", "your", "my",
+  "the", "a", "an", "this", "that", "these", "those", "there", "no", "nobody", "nothing", "none",
+  "every", "everyone", "everybody", "everything", "each", "all", "some", "someone", "something",
+  "in", "on", "at", "when", "if",
+]
+
+// A name follows these, so their full stop never ends a sentence.
+const titles: List<Text> = ["mr", "mrs", "ms", "mx", "dr", "prof", "rev"]
+
+fn is_stop(c: Char) -> Bool { c is '.' | '!' | '?' | '…' }
+fn is_closer(c: Char) -> Bool { c is '"' | '\'' | '”' | '’' | '»' | ')' | ']' }
+
+fn is_letter_or_accent(c: Char) -> Bool {
+  unicode.is_letter(c) or unicode.category(c) is :nonspacing_mark
+}
+
+// The letters that a text begins with, and the rest.
+pub fn split_opener(text: Str) -> (Str, Str) {
+  unicode.split_prefix_where(text, is_letter_or_accent)
+}
+
+fn without_opening_marks(word: Str) -> Str {
+  unicode.split_prefix_where(word, unicode.is_punctuation_or_symbol).1
+}
+
+// As in "She" and "I", but not "she" or "SHE".
+pub fn is_capitalized(letters: Str) -> Bool {
+  [first, ..] = letters.char_list() else return false
+  unicode.is_upper(first) and (letters.char_count() == 1 or letters != unicode.upper(letters))
+}
+
+pub fn has_several(text: Str) -> Bool {
+  if text.cut(';').1 is some(rest) and not bare_words(rest).is_empty() { return true }
+
+  words = unicode.words(text)
+  for at in 1..words.size {
+    if ends_sentence(words[at - 1], next: without_opening_marks(words[at])) { return true }
+  }
+
+  words.any(word => has_break_inside(word))
+}
+
+fn ends_sentence(word: Str, next: Str) -> Bool {
+  (unquoted, closers) = unicode.split_suffix_where(word, is_closer)
+  (marked, stops) = unicode.split_suffix_where(unquoted, is_stop)
+  if stops.is_empty() { return false }
+
+  // A sentence can go on after a quotation or a pause: she shouts "Stop!" at my cat
+  if not closers.is_empty() or stops is "..." | "…" { return is_capitalized(split_opener(next).0) }
+  if not stops.ends_with(".") { return true }
+
+  stem = unicode.lower(without_opening_marks(marked))
+  is_house_number = stem == "no" and next.get(0) is some(first) and first.is_digit()
+  if titles.has(stem) or is_house_number { return false }
+
+  opens_sentence(next) or not is_abbreviation(stem)
+}
+
+// As in "St.", "J.", "a.m." and "Ph.D.", but not "I.", "9." or "Amazon.com."
+fn is_abbreviation(stem: Str) -> Bool {
+  if not stem.char_list().all(c => c == '.' or is_letter_or_accent(c)) { return false }
+  if stem.has('.') { return stem.split('.').all(part => part.char_count() <= 2) }
+
+  stem == "st" or (stem.char_count() == 1 and stem != "i")
+}
+
+// As in "She" and "I'm", but not "Lee" or the initial "A."
+fn opens_sentence(word: Str) -> Bool {
+  (opener, rest) = split_opener(word)
+  is_capitalized(opener)
+    and (opener == "I" or common_openers.has(unicode.lower(opener)))
+    and not rest.starts_with(".")
+}
+
+// As in "sings.She", but not "Amazon.com" or "L.A"
+fn has_break_inside(word: Str) -> Bool {
+  parts = unicode.split_where(word, is_stop).filter(part => not part.is_empty())
+  for at in 1..parts.size {
+    is_initial = without_opening_marks(parts[at - 1]).char_count() == 1
+    if not is_initial and opens_sentence(without_opening_marks(parts[at])) { return true }
+  }
+
+  false
+}
