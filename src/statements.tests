@@ -58,6 +58,13 @@ test "a statement that would dangle is refused" {
   expect parse_words(words) fails :dangles
 }
 
+test "a conjunction is noticed without a space beside it" {
+  expect parse_words(
+    each("she sings—and", "she sings...but", "she sings,or", "she sings &")
+  ) fails :dangles
+  expect parse_words("But,she sings") fails :leans_back
+}
+
 test "tidy words stay as they are" (typed: Text) {
   words = parse_words(typed) catch _ { return }
   expect parse_words(words) == words
