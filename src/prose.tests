@@ -1,5 +1,6 @@
 // Statements that are built from known parts, so that it's known whether each one is plain. They're
 // offered as a writer would, both as a new line and as a rewording.
+import unicode
 import ./sessions { Session }
 
 fn is_taken(words: Str) -> Bool {
@@ -70,5 +71,29 @@ test "a plain stop ends a sentence, whatever follows it" {
   first = each("she sings", "she has 5", "she owes me $3.50", "she sells on Amazon.com")
   expect not is_taken(
     first + each(". ", "! ", "? ", "; ", ";") + each("she bakes", "Margaret bakes")
+  )
+}
+
+// The marks of ASCII, and Unicode's dashes, quotes and dots, except those that belong inside a
+// word.
+fn joints() -> List<Text> {
+  marks = (List.filled_by(0x7f, code => code) + List.filled_by(22, at => 0x2012 + at))
+    .filter_map(code => Char.of(u32(code)))
+    .filter(c => unicode.is_punctuation_or_symbol(c) and c is not '-' | '\'' | '’')
+  marks.map(c => "{c}") + [" ", " - ", "--", "..."]
+}
+
+test "no punctuation hides a conjunction at either end" {
+  conjunction = each("and", "But", "OR", "nor")
+  for joint in joints() {
+    expect not is_taken("she sings{joint}{conjunction}")
+    expect not is_taken("she sings {conjunction}{joint}")
+    expect not is_taken("{conjunction}{joint}she sings")
+  }
+}
+
+test "a word that only contains a conjunction is taken" {
+  expect is_taken(
+    each("with her it is either-or", "Or’s dog barks", "Andy sings", "she shops at M&S")
   )
 }
