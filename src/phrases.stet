@@ -68,9 +68,15 @@ test "a phrase is found as it's printed" (phrase: Phrase) {
 
 test "every role has a choice of phrases" { expect with_role(each(Role.all)).size >= 3 }
 
+// A hyphen or an apostrophe can be inside a word.
+fn parts_words(c: Char) -> Bool {
+  c.is_space() or (unicode.is_punctuation_or_symbol(c) and c is not '-' | '‐' | '‑' | '\'' | '’')
+}
+
 // The words of a text in lower case, without the punctuation around them.
 pub fn bare_words(text: Str) -> List<Text> {
-  unicode.words(text)
+  spelled_out = text.replace("--", "—").replace("&", " and ")
+  unicode.split_where(spelled_out, parts_words)
     .map(word => unicode.lower(unicode.trim_where(word, unicode.is_punctuation_or_symbol)))
     .filter(word => not word.is_empty())
 }
