@@ -65,6 +65,13 @@ test "a conjunction is noticed without a space beside it" {
   expect parse_words("But,she sings") fails :leans_back
 }
 
+test "the partner's own phrases can't be left hanging at either end" {
+  words =
+    each("she sings, and another thing", "she sings, and yet", "she is rude, but the truth is")
+  expect parse_words(words) fails :dangles
+  expect parse_words("Besides, she sings") fails :leans_back
+}
+
 test "tidy words stay as they are" (typed: Text) {
   words = parse_words(typed) catch _ { return }
   expect parse_words(words) == words
