@@ -1,6 +1,7 @@
 // Statements that are built from known parts, so that it's known whether each one is plain. They're
 // offered as a writer would, both as a new line and as a rewording.
 import unicode
+import ./phrases { Phrase }
 import ./sessions { Session }
 
 fn is_taken(words: Str) -> Bool {
@@ -96,4 +97,33 @@ test "a word that only contains a conjunction is taken" {
   expect is_taken(
     each("with her it is either-or", "Or’s dog barks", "Andy sings", "she shops at M&S")
   )
+}
+
+// A hinge is left out, since "she mows and I will not" is a whole sentence.
+fn lead_ins() -> List<Phrase> {
+  Phrase.all.filter(phrase => phrase.role is not :refusal | :pretense)
+}
+
+test "a clause that has only begun is refused, whichever phrases begin it" {
+  clause = "she sings, {each("and", "but", "because")} {each(lead_ins()).words}"
+  expect not is_taken(clause)
+  for phrase in lead_ins() { expect not is_taken("{clause} {phrase.words}{phrase.mark}") }
+}
+
+test "no connective can open a statement" {
+  phrase = each(Phrase.all.filter(phrase => phrase.role is :connective | :contrast))
+  expect not is_taken("{phrase.words}{each(", ", ": ", "—", " - ", "... ")}she sings")
+}
+
+test "a phrase's words are taken where they're part of the statement" {
+  words = each(
+    "between you and me stands a hedge",
+    "besides the cat, she has a dog",
+    "I suspect, she says",
+    "she won't say what the truth is",
+    "she hasn't paid yet, I suspect",
+    "she is rude, and she sings all the same",
+    "she mows and I will not",
+  )
+  expect is_taken(words)
 }
