@@ -19,8 +19,12 @@
 - Two denials in a row cancel, and any hedge or doubt among them makes the speaker tentative.
 - A connective has to begin its sentence, so one that's next to a denial is flagged in one reading.
 - The partner never writes "but", "yet" or "all the same", since it can't tell what contrasts.
-- A statement is refused if it has no words, has an unprintable character, is a question or several
-  sentences, begins with a conjunction, or ends with one or with a phrase like "it is untrue that".
+- A statement is refused if it has no words, has an unprintable character, ends with a question
+  mark or is several sentences.
+- It can't begin with "and", "but", "or", "nor" or "yet", or with one of the partner's connectives
+  that's set off by punctuation, as in "Besides, she sings".
+- It can't end with a conjunction, with a phrase like "it is untrue that", or with a clause that has
+  only the partner's phrases, as in "she sings, and the truth is".
 - After an abbreviation, a new sentence begins at "I" or at a common word with a capital, such as
   "She". After a quoted stop or an ellipsis, it begins at any word with a capital. So "at 6 a.m. I
   hear her" is refused, unless it has a comma.

@@ -68,6 +68,7 @@ pub fn parse_words(typed: Str) -> Text {
   if sentences.has_several(words) { fail NotPlain.several_sentences }
   if first is "and" | "but" | "or" | "nor" | "yet" { fail NotPlain.leans_back }
   if ends_unfinished(bare) { fail NotPlain.dangles }
+  if opens_with_connective(words) { fail NotPlain.leans_back }
 
   with_ordinary_opening(words)
 }
@@ -76,16 +77,34 @@ fn without_final_marks(text: Str) -> Str {
   unicode.split_suffix_where(text, c => " .!,;:…-–—".char_list().has(c)).0
 }
 
-fn ends_unfinished(bare: [Text]) -> Bool {
-  ending = " " + bare.join(" ")
-  conjunctions.any(word => ending.ends_with(" {word}"))
-    or Phrase.all.any(phrase => is_left_open(phrase, bare))
+// As in "Besides, she sings", but not "Besides the cat, she has a dog".
+fn opens_with_connective(words: Str) -> Bool {
+  opening =
+    unicode.split_prefix_where(words, c => c is not ',' | ':' | '.' | '…' | '-' | '–' | '—').0
+  phrases.find(opening) is some(phrase) and phrase.role is :connective | :contrast
 }
 
-// Most phrases can end a sentence ("she is vain, I suspect"), unless they're all that there is.
-fn is_left_open(phrase: Phrase, bare: [Text]) -> Bool {
-  words = bare_words(phrase.words)
-  bare == words or (phrase.words.ends_with(" that") and bare.last_items(words.size) == words)
+// Most phrases can end a sentence ("she is vain, I suspect"), unless they're all that there is of
+// its last clause ("she is vain, and I suspect").
+fn ends_unfinished(bare: [Text]) -> Bool {
+  if Phrase.all.any(phrase => bare_words(phrase.words) == bare) { return true }
+
+  var rest = bare
+  while rest.last() is some(last) and not conjunctions.has(last) {
+    phrase = final_lead_in(rest) else return false
+    if phrase.words.starts_with("and ") or phrase.words.ends_with(" that") { return true }
+    rest = rest[..rest.size - bare_words(phrase.words).size]
+  }
+
+  true
+}
+
+// Half a hinge doesn't count, since it can be a whole clause: "she mows and I will not".
+fn final_lead_in(bare: [Text]) -> Phrase? {
+  Phrase.all.first_where(phrase => {
+    words = bare_words(phrase.words)
+    phrase.role is not :refusal | :pretense and bare.last_items(words.size) == words
+  })
 }
 
 // A first word that's surely not a name loses its capital.
