@@ -22,6 +22,13 @@ test "a statement isn't repeated if its accents are typed another way" {
     == ["Line 3 already says that."]
 }
 
+test "a character that can't be seen doesn't make a new statement" {
+  var session = after(["down she sings"])
+  expect session.answer("up she\u{200b} sings").lines[0].starts_with("We had that one.")
+  _ = session.answer(each("up \u{200b}", "up she digs and\u{ad}"))
+  expect session.poem.statements.size == 1
+}
+
 test "a line that can't be obeyed gets a reason, and changes nothing" {
   var session = after(["down she sings"])
   before = session.poem
