@@ -127,3 +127,39 @@ test "a phrase's words are taken where they're part of the statement" {
   )
   expect is_taken(words)
 }
+
+fn clean_copy_after(line: Str) -> List<Text> {
+  var session = Session()
+  _ = session.answer("down she sings")
+  session.answer(line).lines + session.answer("quit").lines
+}
+
+// All those in the first two planes, and the tags.
+fn invisible_characters() -> List<Char> {
+  (List.filled_by(0x20000, code => code) + List.filled_by(0x80, at => 0xe0000 + at))
+    .filter_map(code => Char.of(u32(code)))
+    .filter(c => unicode.is_default_ignorable(c) and not c.is_unsafe_to_print())
+}
+
+test "a character that can't be seen makes no difference, wherever it is" {
+  words = each("", "She sings.", "Zoë digs", "she digs and", "she digs. I weep", "is she kind?")
+  expected = clean_copy_after("up {words}")
+  for unseen in invisible_characters() {
+    for at in 0..=words.size {
+      before = words.first_bytes(at)
+      expect clean_copy_after("up {before}{unseen}{words[before.size..]}") == expected
+    }
+  }
+}
+
+test "emoji and other scripts keep the invisible characters that shape them" {
+  words = each(
+    "I \u{2764}\u{fe0f} her",
+    "she is a \u{1f469}\u{1f3fd}\u{200d}\u{1f33e}",
+    "she is my \u{2764}\u{fe0f}\u{200d}\u{1f525}",
+    "she lives at 9\u{fe0f}\u{20e3}",
+    "she flies \u{1f3f4}\u{e0067}\u{e0062}\u{e0077}\u{e006c}\u{e0073}\u{e007f}",
+    "she says \u{645}\u{6cc}\u{200c}\u{631}\u{648}\u{645}",
+  )
+  expect clean_copy_after("up {words}").has("  I'm sure that {words}.")
+}
