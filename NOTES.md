@@ -28,6 +28,8 @@
 - After an abbreviation, a new sentence begins at "I" or at a common word with a capital, such as
   "She". After a quoted stop or an ellipsis, it begins at any word with a capital. So "at 6 a.m. I
   hear her" is refused, unless it has a comma.
+- Invisible characters are dropped from a statement, except for the joiners and selectors after an
+  emoji, a digit or a letter that isn't Latin.
 - A statement's final punctuation is dropped. Its first word loses its capital only if it's a common
   word such as "She" or "The", so that names keep theirs.
 - Saying a statement again, in any capitals and however its accents are typed, replaces it and who

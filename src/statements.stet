@@ -57,8 +57,8 @@ const conjunctions: List<Text> = [
 
 // Tidies what the writer typed into a statement's words.
 pub fn parse_words(typed: Str) -> Text {
-  // An accent can be typed in two ways that look the same, which would let a statement in twice.
-  spaced = unicode.nfc(unicode.words(typed).join(" "))
+  // Words that look the same have to be stored the same, or a statement could get in twice.
+  spaced = unicode.nfc(unicode.words(without_invisibles(typed)).join(" "))
   if spaced.char_list().any(c => c.is_unsafe_to_print()) { fail NotPlain.unprintable }
 
   words = without_final_marks(spaced)
@@ -71,6 +71,28 @@ pub fn parse_words(typed: Str) -> Text {
   if opens_with_connective(words) { fail NotPlain.leans_back }
 
   with_ordinary_opening(words)
+}
+
+// Pasted text can hold soft hyphens, zero-width spaces and the like. What's unsafe to print is left
+// in, to be refused.
+fn without_invisibles(text: Str) -> Text {
+  var kept = "", base = ' '
+  for c in text.chars {
+    is_invisible = unicode.is_default_ignorable(c) and not c.is_unsafe_to_print()
+    if is_invisible and not can_shape(c, base) { continue }
+
+    kept.push_char(c)
+    if not is_invisible and unicode.category(c) is not :nonspacing_mark { base = c }
+  }
+
+  kept
+}
+
+// Joiners, variation selectors and tags change how an emoji or another script's letter is drawn.
+fn can_shape(invisible: Char, base: Char) -> Bool {
+  invisible is '\u{200c}' | '\u{200d}' | '\u{fe00}'..='\u{fe0f}' | '\u{e0020}'..='\u{e01ef}'
+    and (unicode.category(base) is :other_symbol | :modifier_symbol | :decimal_number
+      or (unicode.is_letter(base) and unicode.script(base) is not :latin))
 }
 
 fn without_final_marks(text: Str) -> Str {
