@@ -101,6 +101,14 @@ test "again finds other ways to write the poem" {
   expect drafts.size == 5
 }
 
+test "again with no statements is refused, so undo still takes back the change before it" {
+  var session = after(["both she sings", "insert 1 and", "delete 2"])
+  expect session.answer("again").lines == ["Give me some statements first."]
+  expect session.poem.lines() == [samples.link(:plain_and)]
+  _ = session.answer("undo")
+  expect session.poem.statements.size == 1
+}
+
 test "undo goes back through every change, and skips what was refused" {
   var session = Session(), history = List<Poem>()
   for line in ["down a", "up b", "neither c", "again", "swap 1 2", "mend", "both a", "delete 1"] {
