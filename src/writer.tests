@@ -167,8 +167,18 @@ fn Writer.expected(self, step: Step, page: [Text]) -> Draft? {
   }
 }
 
+// Any other reply reads as a refusal.
+fn reports_a_change(reply: Reply) -> Bool {
+  [
+    "Added", "We had that one", "Done", "Both readings hold", "Mended", "How about this", "Undone",
+  ].any(remark => reply.lines[0].starts_with(remark))
+}
+
 fn Writer.try_step(edit self, step: Step) {
+  before = @session
   reply = @session.answer(@draft.typed(step))
+  expect reports_a_change(reply) == (@session != before)
+
   shown = @session.answer("show")
   clean_copy = @session.answer("quit")
   expect_numbered(shown.lines, clean_copy.lines)
