@@ -61,11 +61,12 @@ end of a sentence.
   mark on each. That holds in the clean copy and in the draft, where each line has its own number.
   They're the poem as it stands, after `show`, `quit`, an edit, `mend`, `again` or `undo`.
 - Adding a statement keeps a sound poem sound. Even in a broken poem, the new statement is right in
-  both readings. `mend` and `again` make any poem sound.
+  both readings. `mend` makes any poem sound, and so does `again` if there's a statement.
 - A sound poem never ends on a connective, a denial or a hedge, in either direction.
 - Adding, `mend` and `again` lose no statement and make none up, except that a statement that's
   said again replaces itself. Adding and `mend` keep the others in order, and `mend` keeps every run
-  of phrases that works. None of them is refused, except a `mend` of a sound poem.
+  of phrases that works. None of them is refused, except a `mend` of a sound poem and an `again`
+  with no statements.
 - No statement is ever in the poem twice, in any capitals, even after an edit or an `undo`.
 - The reply to every command that's obeyed has a flag if, and only if, the poem isn't sound. A line
   that's refused changes nothing.

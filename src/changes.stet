@@ -26,6 +26,7 @@ pub spec fn is_done(before: Poem, change: Change, after: Poem) -> Bool {
       and every gap in 0..before.gaps.size {
         if serves(before, gap) { after.gaps[gap] == before.gaps[gap] }
       }
+    :again if before.statements.is_empty() => after == before
     :again => is_sound(after) and is_permutation(after.statements, before.statements)
     :by_hand(_) => true
   }
@@ -43,7 +44,8 @@ pub fn apply(edit poem: Poem, change: Change, seed: Int) -> Text {
   proved require has_no_repeats(poem.statements)
   claim has_no_repeats(poem.statements)
   claim is_done(old poem, change, poem)
-  claim if change is :say(_) | :again { succeeds }
+  claim if change is :say(_) { succeeds }
+  claim if change is :again { fails == (old poem).statements.is_empty() }
   claim if change is :mend { fails == is_sound(old poem) }
   claim if fails { poem == old poem }
 
@@ -59,8 +61,9 @@ pub fn apply(edit poem: Poem, change: Change, seed: Int) -> Text {
       "Mended. Both readings hold."
     }
     :again => {
+      if poem.statements.is_empty() { fail Objection { message: "Give me some statements first." } }
       poem = partner.compose(poem.statements, seed)
-      if poem.statements.is_empty() { "Give me some statements first." } else { "How about this?" }
+      "How about this?"
     }
   }
 }

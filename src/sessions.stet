@@ -69,10 +69,11 @@ spec fn has_draft(lines: [Text], poem: Poem) -> Bool {
   lines.size > 0 and pages.shows_both_ways(lines[1..], poem.layout(), :numbered)
 }
 
-// Only a mend with nothing to mend, an edit by hand and an undo can be refused.
+// The partner only refuses to write when it has nothing to work on.
 spec fn must_obey(poem: Poem, command: Command) -> Bool {
   match command {
     :change(:mend) => not is_sound(poem)
+    :change(:again) => not poem.statements.is_empty()
     :change(:by_hand(_)) | :undo => false
     else => true
   }

@@ -161,6 +161,7 @@ fn Writer.expected(self, step: Step, page: [Text]) -> Draft? {
       Draft { lines: lines_of(page), asked }
     }
     :mend if @is_right => none
+    :again if @draft.asked.is_empty() => none
     :mend | :again => Draft { ..@draft, lines: lines_of(page) }
     :undo => try @past.last()
     else => @draft.edited(step)
@@ -207,7 +208,8 @@ fn Writer.try_step(edit self, step: Step) {
   was_right = replace(edit @is_right, flags.is_empty())
   if reply.lines[0].contains("Both readings hold") { expect @is_right }
   if reply.lines[0].contains("see the flags") { expect not @is_right }
-  if step is :mend | :again or (step is :say(_, _) and was_right) { expect @is_right }
+  is_rewritten = step is :mend or (step is :again and not @draft.asked.is_empty())
+  if is_rewritten or (step is :say(_, _) and was_right) { expect @is_right }
 }
 
 // Each session ends by undoing all that it did, and then trying to undo once more.
