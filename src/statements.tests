@@ -72,6 +72,10 @@ test "the partner's own phrases can't be left hanging at either end" {
   expect parse_words("Besides, she sings") fails :leans_back
 }
 
+test "a question is refused in quotation marks too" {
+  expect parse_words(each(`"Is she kind?"`, "(is she kind?)")) fails :question
+}
+
 test "tidy words stay as they are" (typed: Text) {
   words = parse_words(typed) catch _ { return }
   expect parse_words(words) == words
