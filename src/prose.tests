@@ -163,3 +163,10 @@ test "emoji and other scripts keep the invisible characters that shape them" {
   )
   expect clean_copy_after("up {words}").has("  I'm sure that {words}.")
 }
+
+test "a question is refused in any enclosure, but a statement can quote one" {
+  (opening, closing) = each(enclosures)
+  expect not is_taken("{opening}isn't she kind{each("?", "?!", " ?")}{closing}{each("", ".")}")
+  expect is_taken("{opening}she is kind.{closing}")
+  if not opening.is_empty() { expect is_taken("she asks {opening}why?{closing}") }
+}
