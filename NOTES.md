@@ -19,8 +19,8 @@
 - Two denials in a row cancel, and any hedge or doubt among them makes the speaker tentative.
 - A connective has to begin its sentence, so one that's next to a denial is flagged in one reading.
 - The partner never writes "but", "yet" or "all the same", since it can't tell what contrasts.
-- A statement is refused if it has no words, has an unprintable character, ends with a question
-  mark or is several sentences.
+- A statement is refused if it has no words, has an unprintable character, is several sentences or
+  ends with a question mark. It can end by quoting a question, as in: she asks "why?"
 - It can't begin with "and", "but", "or", "nor" or "yet", or with one of the partner's connectives
   that's set off by punctuation, as in "Besides, she sings".
 - It can't end with a conjunction, with a phrase like "it is untrue that", or with a clause that has

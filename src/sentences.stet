@@ -1,4 +1,4 @@
-// Tells where a sentence ends and another begins, going by stops and capitals.
+// Tells whether some text is a question or several sentences, going by its stops and capitals.
 import unicode
 import ./phrases { bare_words }
 
@@ -14,6 +14,7 @@ pub const common_openers: List<Text> = [
 const titles: List<Text> = ["mr", "mrs", "ms", "mx", "dr", "prof", "rev"]
 
 fn is_stop(c: Char) -> Bool { c is '.' | '!' | '?' | '…' }
+fn is_opening_mark(c: Char) -> Bool { c is '"' | '\'' | '“' | '‘' | '«' | '(' | '[' }
 fn is_closer(c: Char) -> Bool { c is '"' | '\'' | '”' | '’' | '»' | ')' | ']' }
 
 fn is_letter_or_accent(c: Char) -> Bool {
@@ -33,6 +34,14 @@ fn without_opening_marks(word: Str) -> Str {
 pub fn is_capitalized(letters: Str) -> Bool {
   [first, ..] = letters.char_list() else return false
   unicode.is_upper(first) and (letters.char_count() == 1 or letters != unicode.upper(letters))
+}
+
+// As in (is she kind?), but not: she asks "why?"
+pub fn is_question(text: Str) -> Bool {
+  ending = unicode.split_suffix_where(text, c => is_stop(c) or is_closer(c)).1
+  has_quotation = text.cut(' ').1 is some(rest)
+    and unicode.words(rest).any(word => word.char_list() is [first, ..] and is_opening_mark(first))
+  text.ends_with("?") or (ending.has('?') and not has_quotation)
 }
 
 pub fn has_several(text: Str) -> Bool {

@@ -64,7 +64,7 @@ pub fn parse_words(typed: Str) -> Text {
   words = without_final_marks(spaced)
   bare = bare_words(words)
   [first, ..] = bare else fail NotPlain.no_words
-  if words.ends_with("?") { fail NotPlain.question }
+  if sentences.is_question(words) { fail NotPlain.question }
   if sentences.has_several(words) { fail NotPlain.several_sentences }
   if first is "and" | "but" | "or" | "nor" | "yet" { fail NotPlain.leans_back }
   if ends_unfinished(bare) { fail NotPlain.dangles }
