@@ -76,6 +76,10 @@ test "a question is refused in quotation marks too" {
   expect parse_words(each(`"Is she kind?"`, "(is she kind?)")) fails :question
 }
 
+test "the initial A keeps its capital" {
+  expect parse_words("A. J. Lee is her lodger") == "A. J. Lee is her lodger"
+}
+
 test "tidy words stay as they are" (typed: Text) {
   words = parse_words(typed) catch _ { return }
   expect parse_words(words) == words
