@@ -80,6 +80,11 @@ test "the initial A keeps its capital" {
   expect parse_words("A. J. Lee is her lodger") == "A. J. Lee is her lodger"
 }
 
+test "an opening initial or abbreviation stays as it was typed, whatever its letter" {
+  letter = each("ABCDEFGHIJKLMNOPQRSTUVWXYZabcdefghijklmnopqrstuvwxyz".char_list())
+  expect parse_words("{letter}.J. Lee sings") == "{letter}.J. Lee sings"
+}
+
 test "tidy words stay as they are" (typed: Text) {
   words = parse_words(typed) catch _ { return }
   expect parse_words(words) == words
