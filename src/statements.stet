@@ -132,6 +132,9 @@ fn final_lead_in(bare: [Text]) -> Phrase? {
 // A first word that's surely not a name loses its capital.
 fn with_ordinary_opening(words: Str) -> Text {
   (opener, rest) = sentences.split_opener(words)
+  is_initial = opener.size == 1 and rest.starts_with(".")
+  if is_initial { return words }
+
   lowered = unicode.lower(opener)
   if lowered == "i" { return "I{rest}" }
 
