@@ -55,19 +55,21 @@ an argument or can't read its input.
 The proofs run from a command, once it has been read, to the text that's printed in reply. They take
 a poem to mean what the small grammar in src/grammar.stet says that it means. A poem is *sound* if
 each statement is affirmed or denied in each direction as you asked, and both readings end at the
-end of a sentence.
+end of a sentence. They don't look inside a statement, and take each one to be a whole sentence.
 
 - The two printed poems have the same lines in opposite order, apart from one capital and a final
   mark on each. That holds in the clean copy and in the draft, where each line has its own number.
   They're the poem as it stands, after `show`, `quit`, an edit, `mend`, `again` or `undo`.
 - Adding a statement keeps a sound poem sound. Even in a broken poem, the new statement is right in
   both readings. `mend` makes any poem sound, and so does `again` if there's a statement.
-- A sound poem never ends on a connective, a denial or a hedge, in either direction.
+- In a sound poem, the last line of a reading is never one of the partner's connectives, denials or
+  hedges.
 - Adding, `mend` and `again` lose no statement and make none up, except that a statement that's
   said again replaces itself. Adding and `mend` keep the others in order, and `mend` keeps every run
   of phrases that works. None of them is refused, except a `mend` of a sound poem and an `again`
   with no statements.
-- No statement is ever in the poem twice, in any capitals, even after an edit or an `undo`.
+- No statement is ever in the poem twice, in any capitals, even after an edit or an `undo`. Two that
+  differ in punctuation or spelling count as two, even "she's" and "she’s", or "Weiß" and "WEISS".
 - The reply to every command that's obeyed has a flag if, and only if, the poem isn't sound. A line
   that's refused changes nothing.
 - Each paraphrase has one sentence for each statement, and no others. It says whether the speaker is
@@ -83,12 +85,15 @@ The proofs are about calls that return, so they don't rule out a crash or runnin
 - That the grammar, and the role that the phrasebook gives each phrase, match the English. A
   separate model of a listener, who sees only the printed text, judges every phrase, every pair of
   phrases, and random sessions that use every kind of change.
-- Reading commands and statements, which includes who believes a statement, and storing an accent
-  the same way however it's typed.
+- Reading commands and statements, which includes who believes a statement, and storing it the same
+  way however its accents are typed, and whatever invisible characters are pasted with it.
+- That a statement is one sentence, isn't a question, and doesn't begin or end with a connective.
 - That an edit by hand does just what it says, and which edits are refused.
 - Which capital and mark a line gets, the order of a paraphrase's sentences, the wording and line
   numbers of flags and of remarks such as "Both readings hold", and the exit code.
-- That the partner uses as few hinges as it can.
+- That `again` uses as few hinges as it can. Adding keeps the other statements in order, so it may
+  need more once you've edited the poem or changed who believes something.
 
 The program doesn't understand your statements. It refuses the common ways of not being plain, such
-as a question or a final "and", but it can't tell that one is half a sentence or contradicts another.
+as a question mark or a final "and", but it can't always tell that one is half a sentence or two
+sentences, or that it contradicts another. NOTES.md has examples.
