@@ -5,6 +5,18 @@
   the flag stays until the poem is right again. Some changes take two edits.
 - Does a hedged statement count as affirmed? Here "I suspect" affirms and "I doubt that" denies,
   and the paraphrase shows that the speaker was tentative.
+- Should a doubtful statement get a warning? Now it's either refused or taken, by its punctuation
+  and some short lists of words, and that errs both ways.
+  - These are taken with no flag, though a reading may dangle or a denial reach only half:
+    "she sings, and so", "she sings, yet", "she mows at 6 a.m. she is loud", "she sings — I weep"
+    and "is she kind". Only English stops count, so "？" and "。" don't.
+  - These are refused, though they're plain: "she is anything but", "Yet another cat is hers",
+    "Sgt. Pepper is her dog" and "at 6 a.m. I hear her".
+- Are statements the same if only their punctuation differs, or "ß" and "ss"? Now they aren't, so
+  "down she's loud" and "up she’s loud" make each speaker affirm and deny it, with no flag. Ignoring
+  all punctuation would confuse "we're" with "were", but the two apostrophes could count as one.
+- Should the reply to a new statement repeat its words? Now it doesn't, so a writer who forgets the
+  side and types "Both of her dogs bark" adds "of her dogs bark", and only sees that at `show`.
 
 ## Rules that must always hold
 1. The two poems have exactly the same lines in opposite order, apart from capitals and punctuation.
@@ -23,20 +35,20 @@
   ends with a question mark. It can end by quoting a question, as in: she asks "why?"
 - It can't begin with "and", "but", "or", "nor" or "yet", or with one of the partner's connectives
   that's set off by punctuation, as in "Besides, she sings".
-- It can't end with a conjunction, with a phrase like "it is untrue that", or with a clause that has
-  only the partner's phrases, as in "she sings, and the truth is".
+- It can't end with a conjunction such as "and" or "because", with a phrase like "it is untrue
+  that", or with a clause that has only the partner's phrases, as in "she sings, and the truth is".
 - After an abbreviation, a new sentence begins at "I" or at a common word with a capital, such as
   "She". After a quoted stop or an ellipsis, it begins at any word with a capital. So "at 6 a.m. I
   hear her" is refused, unless it has a comma.
 - Invisible characters are dropped from a statement, except for the joiners and selectors after an
   emoji, a digit or a letter that isn't Latin.
-- A statement's final punctuation is dropped. Its first word loses its capital only if it's a common
-  word such as "She" or "The", so that names keep theirs.
+- A statement's final punctuation is dropped, even the minus of "C-". Its first word loses its
+  capital only if it's a common word such as "She" or "The", so that names and initials keep theirs.
 - Saying a statement again, in any capitals and however its accents are typed, replaces it and who
   believes it. A `reword` that would repeat another line's statement is refused. Statements that
   differ in punctuation or spelling, even "ß" for "ss", are different statements.
 - Adding a statement rewrites the phrases just above and below it, even if the writer chose them.
-  `again` rewrites all of them.
+  Saying it again also rewrites those where it was, and `again` rewrites all of them.
 - Deleting a statement's line withdraws the statement. Only what that does to the others is flagged.
 - Line numbers count from the top in both readings.
 - A line that's refused gets a reason on standard output, changes nothing, and doesn't affect the
