@@ -113,6 +113,8 @@ fn ends_unfinished(bare: [Text]) -> Bool {
 
   var rest = bare
   while rest.last() is some(last) and not conjunctions.has(last) {
+    decreases rest.size
+
     phrase = final_lead_in(rest) else return false
     if phrase.words.starts_with("and ") or phrase.words.ends_with(" that") { return true }
     rest = rest[..rest.size - bare_words(phrase.words).size]
@@ -123,9 +125,13 @@ fn ends_unfinished(bare: [Text]) -> Bool {
 
 // Half a hinge doesn't count, since it can be a whole clause: "she mows and I will not".
 fn final_lead_in(bare: [Text]) -> Phrase? {
+  claim if result is some(phrase) { not bare_words(phrase.words).is_empty() }
+
   Phrase.all.first_where(phrase => {
     words = bare_words(phrase.words)
-    phrase.role is not :refusal | :pretense and bare.last_items(words.size) == words
+    phrase.role is not :refusal | :pretense
+      and not words.is_empty()
+      and bare.last_items(words.size) == words
   })
 }
 
