@@ -3,6 +3,12 @@ import server/scenarios { CommandResult, becomes_true, run_command, start_comman
 
 fn with_tool(scene: fn()) { scenarios.run(main, autostart: false, scene) }
 
+fn expect_conversation(typed: Str, printed: Str) {
+  with_tool(() => {
+    expect run_command("", input: typed) == CommandResult { stdout: printed }
+  })
+}
+
 test "a whole conversation" with scenarios {
   with_tool(() => {
     expect run_command("", input: "up She is kind.\n\ndown She steals my apples.\n").stdout == """
@@ -66,4 +72,36 @@ test "a poem that's still flagged at the end exits with 1" with scenarios {
       "! Read downward, the poem is left dangling at line 2: \"and\".\n"
     )
   })
+}
+
+test "the reply to a statement shows the words that went in" with scenarios {
+  expect_conversation(
+    """
+      Both of her dogs bark
+      undo
+      both Children love her!
+      both children love her
+
+      """,
+    """
+      {greeting}
+      Added at line 1 (affirmed downward, affirmed upward): of her dogs bark
+      Undone.
+      Added at line 1 (affirmed downward, affirmed upward): Children love her
+      We had that one. It's now at line 1 (affirmed downward, affirmed upward): children love her
+
+      Read downward, by the complainer:
+        Children love her.
+
+      Read upward, by the admirer:
+        Children love her.
+
+      What the complainer has said:
+        I'm sure that children love her.
+
+      What the admirer has said:
+        I'm sure that children love her.
+
+      """,
+  )
 }
