@@ -39,12 +39,32 @@ pub spec fn is_as_asked(poem: Poem, statement: Statement) -> Bool {
   }
 }
 
+// The remark names the line that the statement is at, and ends with the words that stand there.
+pub spec fn is_reported(remark: [u8], statement: Statement, poem: Poem) -> Bool {
+  any at, line in poem.layout() {
+    line == :statement(statement) and is_report(remark, at + 1, statement)
+  }
+}
+
+spec fn is_report(remark: [u8], number: Int, statement: Statement) -> Bool {
+  fates: [u8] = match statement.believers {
+    :down => " (affirmed downward, denied upward): "
+    :up => " (denied downward, affirmed upward): "
+    :both => " (affirmed downward, affirmed upward): "
+    :neither => " (denied downward, denied upward): "
+  }
+
+  ending = signed_decimal(number) + fates + statement.words.bytes
+  remark == "Added at line ".bytes + ending
+    or remark == "We had that one. It's now at line ".bytes + ending
+}
+
 // Returns what the partner says about the change.
 pub fn apply(edit poem: Poem, change: Change, seed: Int) -> Text {
   proved require has_no_repeats(poem.statements)
   claim has_no_repeats(poem.statements)
   claim is_done(old poem, change, poem)
-  claim if change is :say(_) { succeeds }
+  claim if change is :say(statement) { succeeds and is_reported(result, statement, poem) }
   claim if change is :again { fails == (old poem).statements.is_empty() }
   claim if change is :mend { fails == is_sound(old poem) }
   claim if fails { poem == old poem }
@@ -83,6 +103,7 @@ fn say(edit poem: Poem, statement: Statement, seed: Int) -> Text {
   claim if is_sound(old poem) { is_sound(poem) }
   claim is_said_once((old poem).statements, statement, poem.statements)
   claim is_as_asked(poem, statement)
+  claim is_reported(result, statement, poem)
   claim has_no_repeats(poem.statements)
 
   earlier = poem.statements.find_where(other => other.has_words_of(statement))

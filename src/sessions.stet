@@ -60,7 +60,8 @@ spec fn is_shown(lines: [Text], command: Command, poem: Poem) -> Bool {
   poem.layout().is_empty() or match command {
     :show => pages.shows_everything(lines, poem, :numbered)
     :quit => pages.shows_everything(lines, poem, :clean)
-    :change(:say(_)) | :phrases | :help => true
+    :change(:say(statement)) => lines is [remark] and changes.is_reported(remark, statement, poem)
+    :phrases | :help => true
     :change(_) | :undo => has_draft(lines, poem)
   }
 }

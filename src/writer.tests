@@ -191,7 +191,8 @@ fn Writer.try_step(edit self, step: Step) {
     if step is :undo { _ = @past.pop() } else { @past.push(@draft) }
     @draft = next
     if step is :say(_, topic) {
-      expect reply.lines[0].contains(" at line {@draft.number_of(topic.words())}: ")
+      expect reply.lines[0].contains(" at line {@draft.number_of(topic.words())} (")
+      expect reply.lines[0].ends_with("): {topic.words()}")
     } else {
       expect_numbered(reply.lines, clean_copy.lines)
     }
