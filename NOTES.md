@@ -15,8 +15,6 @@
 - Are statements the same if only their punctuation differs, or "ß" and "ss"? Now they aren't, so
   "down she's loud" and "up she’s loud" make each speaker affirm and deny it, with no flag. Ignoring
   all punctuation would confuse "we're" with "were", but the two apostrophes could count as one.
-- Should the reply to a new statement repeat its words? Now it doesn't, so a writer who forgets the
-  side and types "Both of her dogs bark" adds "of her dogs bark", and only sees that at `show`.
 
 ## Rules that must always hold
 1. The two poems have exactly the same lines in opposite order, apart from capitals and punctuation.
@@ -25,6 +23,8 @@
 4. If an edit of mine breaks rule 2 or 3, I'm told. If the poem is sound, nothing is flagged.
 5. The partner never loses or repeats a statement of mine, and never makes one up.
 6. The paraphrase says what the poem really asserts, even when that isn't what I asked for.
+7. The words in the reply to a statement are the words that went into the poem, at the line that it
+   names.
 
 ## Other rules
 - The partner's phrases are a closed list. An edit can't add other words, except as a statement.

@@ -39,6 +39,14 @@ It prints these two poems, one after the other:
 | `phrases`, `help` | list the phrases that it knows, or the commands |
 | `quit`, or the end of the input | print a clean copy, and stop |
 
+The reply to a statement ends with the words that went in, as they'd stand in the middle of a
+sentence. So you can see if a first word was taken for the side, as in `Both of her dogs bark`:
+
+    Added at line 1 (affirmed downward, affirmed upward): of her dogs bark
+
+It also shows when a first word has kept its capital, in case it's a name, as in "It is untrue
+that / Children love her". Type such a word in lower case to avoid that.
+
 An edit that breaks a reading is made, and flagged. If you type `insert 10 but` after those five
 statements, the reply ends with:
 
@@ -62,6 +70,8 @@ end of a sentence. They don't look inside a statement, and take each one to be a
   They're the poem as it stands, after `show`, `quit`, an edit, `mend`, `again` or `undo`.
 - Adding a statement keeps a sound poem sound. Even in a broken poem, the new statement is right in
   both readings. `mend` makes any poem sound, and so does `again` if there's a statement.
+- The reply to a statement that's taken gives its line number and its sides, and ends with exactly
+  the words that the poem has at that line.
 - In a sound poem, the last line of a reading is never one of the partner's connectives, denials or
   hedges.
 - Adding, `mend` and `again` lose no statement and make none up, except that a statement that's

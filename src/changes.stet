@@ -113,9 +113,15 @@ fn say(edit poem: Poem, statement: Statement, seed: Int) -> Text {
   at = partner.add(edit poem, statement, seed)
   proof after_adding(rest, statement, at, poem.statements)
 
-  opening = if earlier is none { "Added" } else { "We had that one. It's now" }
-  fates = Direction.all.map(direction => fate(statement, direction)).join(", ")
-  "{opening} at line {poem.lines_above(at + 1)}: {fates}."
+  report(statement, poem.lines_above(at + 1), is_new: earlier is none)
+}
+
+fn report(statement: Statement, number: Int, is_new: Bool) -> Text {
+  claim is_report(result, number, statement)
+
+  opening = if is_new { "Added" } else { "We had that one. It's now" }
+  fates = "{fate(statement, :downward)}, {fate(statement, :upward)}"
+  "{opening} at line {number} ({fates}): {statement.words}"
 }
 
 fn fate(statement: Statement, direction: Direction) -> Text {

@@ -13,8 +13,8 @@ test "a whole conversation" with scenarios {
   with_tool(() => {
     expect run_command("", input: "up She is kind.\n\ndown She steals my apples.\n").stdout == """
       {greeting}
-      Added at line 3: denied downward, affirmed upward.
-      Added at line 1: affirmed downward, denied upward.
+      Added at line 3 (denied downward, affirmed upward): she is kind
+      Added at line 1 (affirmed downward, denied upward): she steals my apples
 
       Read downward, by the complainer:
         She steals my apples.

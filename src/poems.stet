@@ -126,5 +126,24 @@ pub fn Poem.remove(edit self, at: Size) {
 pub fn Poem.lines_above(self, gap: Size) -> Int {
   require gap < @gaps.size
 
+  // So it's the line number of the statement just above the gap.
+  claim if gap > 0 {
+    1 <= result <= @layout().size and @layout()[result - 1] == :statement(@statements[gap - 1])
+  }
+
+  proof @passages_above(gap)
+  prove range_list(0, @gaps.size) == range_list(0, gap) + range_list(gap, @gaps.size)
+  proof flat_map_join(range_list(0, gap), range_list(gap, @gaps.size), at => @passage(at))
   gap + @gaps[..gap].sum(phrases => phrases.size)
+}
+
+// Each passage above a gap is some phrases and then a statement.
+proof fn Poem.passages_above(self, gap: Size) {
+  require gap < @gaps.size
+
+  spec above = range_list(0, gap).flat_map(at => @passage(at))
+  claim above.size == gap + @gaps[..gap].sum(phrases => phrases.size)
+  claim if gap > 0 { above.last() == Line.statement(@statements[gap - 1]) }
+
+  if gap > 0 { @passages_above(gap - 1) }
 }

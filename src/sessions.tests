@@ -10,7 +10,7 @@ fn after(lines: [Str]) -> Session {
 test "saying a statement again changes who believes it" {
   var session = after(["down she sings"])
   expect session.answer("both She SINGS!").lines
-    == ["We had that one. It's now at line 1: affirmed downward, affirmed upward."]
+    == ["We had that one. It's now at line 1 (affirmed downward, affirmed upward): she SINGS"]
   expect session.poem.lines() == [samples.said(:both, "she SINGS")]
 }
 
