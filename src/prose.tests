@@ -170,3 +170,57 @@ test "a question is refused in any enclosure, but a statement can quote one" {
   expect is_taken("{opening}she is kind.{closing}")
   if not opening.is_empty() { expect is_taken("she asks {opening}why?{closing}") }
 }
+
+// The ways of typing one thing. Those in different lists are different, however alike they look.
+const typings: List<List<Text>> = [
+  ["'", "‘", "’"],
+  [`"`, "“", "”"],
+  ["''", "‘’", "’'"],
+  ["é", "É"],
+  ["σ", "ς", "Σ"],
+  ["ß", "ẞ"],
+  ["ss", "SS"],
+  [""],
+  ["`"],
+  ["´"],
+  ["′"],
+  ["ʼ"],
+  ["‚"],
+  ["„"],
+  ["«"],
+  ["»"],
+  ["-"],
+  ["–"],
+  [","],
+]
+
+fn words_in(session: Session) -> List<Text> {
+  session.poem.statements.map(statement => statement.words).sorted()
+}
+
+test "a statement is repeated just if it's the same but for its capitals and curls" {
+  (first, second) = (each(typings), each(typings))
+  (before, after) = each(("", "9 cats are hers"), ("her cat", "s yowl"), ("she says “no", "”"))
+  for one in first {
+    for other in second {
+      (earlier, later) = ("{before}{one}{after}", "{before.upper_ascii()}{other}{after}")
+      var said = Session()
+      for line in ["both she digs", "down {earlier}"] { _ = said.answer(line) }
+      var reworded = copy said
+      kept = words_in(said)
+
+      _ = said.answer("up {later}")
+      _ = reworded.answer("reword 1 {later}")
+      if first == second {
+        expect words_in(said) == ["she digs", later].sorted()
+        expect words_in(reworded) == kept
+      } else {
+        expect words_in(said) == ["she digs", earlier, later].sorted()
+        expect words_in(reworded) == [earlier, later].sorted()
+      }
+
+      _ = said.answer("undo")
+      expect words_in(said) == kept
+    }
+  }
+}

@@ -27,9 +27,18 @@ pub fn Statement.has_words_of(self, other: Statement) -> Bool {
   unicode.equals_no_case(@words, other.words)
 }
 
-// Two statements are the same if only their capitals and believers differ.
+// Two statements are the same if they differ only in their believers, their capitals, and whether
+// their apostrophes and quotation marks are straight or curly.
 pub spec fn is_same(one: Statement, other: Statement) -> Bool {
-  unicode.folded(one.words) == unicode.folded(other.words)
+  spelling(one.words.chars.remaining()) == spelling(other.words.chars.remaining())
+}
+
+spec fn spelling(typed: [Char]) -> [Char] {
+  typed.map(c => match unicode.fold_char(c) {
+    '‘' | '’' => '\''
+    '“' | '”' => '"'
+    folded => folded
+  })
 }
 
 pub spec fn times_said(said: [Statement], statement: Statement) -> Int {
