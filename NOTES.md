@@ -12,9 +12,6 @@
     and "is she kind". Only English stops count, so "？" and "。" don't.
   - These are refused, though they're plain: "she is anything but", "Yet another cat is hers",
     "Sgt. Pepper is her dog" and "at 6 a.m. I hear her".
-- Are statements the same if only their punctuation differs, or "ß" and "ss"? Now they aren't, so
-  "down she's loud" and "up she’s loud" make each speaker affirm and deny it, with no flag. Ignoring
-  all punctuation would confuse "we're" with "were", but the two apostrophes could count as one.
 
 ## Rules that must always hold
 1. The two poems have exactly the same lines in opposite order, apart from capitals and punctuation.
@@ -25,6 +22,8 @@
 6. The paraphrase says what the poem really asserts, even when that isn't what I asked for.
 7. The words in the reply to a statement are the words that went into the poem, at the line that it
    names.
+8. No statement is in my poem twice, whatever its capitals and whether its quotation marks and
+   apostrophes are straight or curly, even after an edit or an `undo`.
 
 ## Other rules
 - The partner's phrases are a closed list. An edit can't add other words, except as a statement.
@@ -44,9 +43,9 @@
   emoji, a digit or a letter that isn't Latin.
 - A statement's final punctuation is dropped, even the minus of "C-". Its first word loses its
   capital only if it's a common word such as "She" or "The", so that names and initials keep theirs.
-- Saying a statement again, in any capitals and however its accents are typed, replaces it and who
-  believes it. A `reword` that would repeat another line's statement is refused. Statements that
-  differ in punctuation or spelling, even "ß" for "ss", are different statements.
+- Saying a statement again, in any capitals, with straight or curly marks and however its accents
+  are typed, replaces it and who believes it. It's printed as it was last typed. A `reword` that
+  would repeat another line's statement is refused.
 - Adding a statement rewrites the phrases just above and below it, even if the writer chose them.
   Saying it again also rewrites those where it was, and `again` rewrites all of them.
 - Deleting a statement's line withdraws the statement. Only what that does to the others is flagged.

@@ -78,8 +78,10 @@ end of a sentence. They don't look inside a statement, and take each one to be a
   said again replaces itself. Adding and `mend` keep the others in order, and `mend` keeps every run
   of phrases that works. None of them is refused, except a `mend` of a sound poem and an `again`
   with no statements.
-- No statement is ever in the poem twice, in any capitals, even after an edit or an `undo`. Two that
-  differ in punctuation or spelling count as two, even "she's" and "she’s", or "Weiß" and "WEISS".
+- No statement is ever in the poem twice, whatever its capitals and whether its apostrophes (' ‘ ’)
+  and quotation marks (" “ ”) are straight or curly, even after an edit or an `undo`. One that's
+  said again takes the latest typing. Any other difference in punctuation or spelling makes two
+  statements, as in "cat's" and "cats'", "we're" and "were", or "Weiß" and "WEISS".
 - The reply to every command that's obeyed has a flag if, and only if, the poem isn't sound. A line
   that's refused changes nothing.
 - Each paraphrase has one sentence for each statement, and no others. It says whether the speaker is

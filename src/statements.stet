@@ -21,10 +21,28 @@ pub fn Statement.is_believed(self, direction: Direction) -> Bool {
   is_believed(@believers, direction)
 }
 
+// Each new statement is compared with all the others, so this copies nothing.
 pub fn Statement.has_words_of(self, other: Statement) -> Bool {
   claim result == is_same(self, other)
 
-  unicode.equals_no_case(@words, other.words)
+  var theirs = other.words.chars
+  for ours in @words.chars {
+    invariant is_same(self, other)
+      == (spelling(_rest.chars.remaining()) == spelling(theirs.remaining()))
+
+    next = theirs.next() else return false
+    if ours != next and not is_alike(ours, next) { return false }
+  }
+
+  theirs.next() is none
+}
+
+fn is_alike(one: Char, other: Char) -> Bool {
+  match (unicode.fold_char(one), unicode.fold_char(other)) {
+    ('\'' | '‘' | '’', '\'' | '‘' | '’') => true
+    ('"' | '“' | '”', '"' | '“' | '”') => true
+    (first, second) => first == second
+  }
 }
 
 // Two statements are the same if they differ only in their believers, their capitals, and whether
