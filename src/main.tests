@@ -270,3 +270,77 @@ test "an apostrophe in another place makes another statement" with scenarios {
       """,
   )
 }
+
+test "a statement that's left hanging on so or yet is refused" with scenarios {
+  expect_conversation(
+    """
+      both she sings, and so
+      down she sings, yet
+      up she sings—so
+      neither She sings AND YET...
+      both she sings
+      reword 1 she sings - yet
+
+      """,
+    """
+      {greeting}
+      That ends on a connective, so a reading could be left dangling.
+      That ends on a connective, so a reading could be left dangling.
+      That ends on a connective, so a reading could be left dangling.
+      That ends on a connective, so a reading could be left dangling.
+      Added at line 1 (affirmed downward, affirmed upward): she sings
+      That ends on a connective, so a reading could be left dangling.
+
+      Read downward, by the complainer:
+        She sings.
+
+      Read upward, by the admirer:
+        She sings.
+
+      What the complainer has said:
+        I'm sure that she sings.
+
+      What the admirer has said:
+        I'm sure that she sings.
+
+      """,
+  )
+}
+
+test "a statement can end on so or yet in other ways" with scenarios {
+  expect_conversation(
+    """
+      both I told her so
+      undo
+      both she has ten cats or so
+      undo
+      both she hasn't thanked me yet
+      undo
+      both she is a so-and-so
+
+      """,
+    """
+      {greeting}
+      Added at line 1 (affirmed downward, affirmed upward): I told her so
+      Undone.
+      Added at line 1 (affirmed downward, affirmed upward): she has ten cats or so
+      Undone.
+      Added at line 1 (affirmed downward, affirmed upward): she hasn't thanked me yet
+      Undone.
+      Added at line 1 (affirmed downward, affirmed upward): she is a so-and-so
+
+      Read downward, by the complainer:
+        She is a so-and-so.
+
+      Read upward, by the admirer:
+        She is a so-and-so.
+
+      What the complainer has said:
+        I'm sure that she is a so-and-so.
+
+      What the admirer has said:
+        I'm sure that she is a so-and-so.
+
+      """,
+  )
+}
