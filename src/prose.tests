@@ -99,6 +99,50 @@ test "a word that only contains a conjunction is taken" {
   )
 }
 
+const commas_and_dashes: List<Text> = [",", "--", "‒", "–", "—", "―"]
+const hyphens: List<Text> = ["-", "‐", "‑"]
+
+test "so and yet can't end a statement after a comma, a dash or an and" {
+  (opening, closing) = each(enclosures)
+  last = each("so", "Yet", "SO")
+  var breaks: List<Text> = [" and ", ", AND ", "—and ", " and... ", " & "]
+  for mark in commas_and_dashes + hyphens { breaks.append([" {mark} ", "{mark} ", " {mark}"]) }
+
+  for joint in breaks + commas_and_dashes {
+    for stop in ["", ".", "...", " —"] {
+      expect not is_taken("she sings{joint}{opening}{last}{closing}{stop}")
+      expect not is_taken("she sings {opening}hey{joint.trim_end()}{closing} {last}{stop}")
+    }
+  }
+}
+
+test "so and yet can end a statement after any other mark" {
+  last = each("so", "yet")
+  for joint in joints() + hyphens {
+    if commas_and_dashes.has(joint) or joint is " - " | "&" | ";" { continue }
+    expect is_taken("she sings{joint}{last}")
+  }
+}
+
+test "only a last word that's so or yet is looked at, and only what's just before it" {
+  hyphen = each(hyphens)
+  words = each(
+    "she is, I fear, a so{hyphen}and{hyphen}so",
+    "she is a so{hyphen}&{hyphen}so",
+    "her singing is, well, so{hyphen}so",
+    "she hasn't paid her ex{hyphen}lodger yet",
+    "she sings, and I told her so",
+    "she hasn't paid—not yet",
+    "she hasn't sold her land yet",
+    "she hasn't paid the $1,000 yet",
+    "she sings, and so do I",
+    "she sings, also",
+    "she feeds a Bigfoot, a yeti",
+    "she sings, but so",
+  )
+  expect is_taken(words)
+}
+
 // A hinge is left out, since "she mows and I will not" is a whole sentence.
 fn lead_ins() -> List<Phrase> {
   Phrase.all.filter(phrase => phrase.role is not :refusal | :pretense)
