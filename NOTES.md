@@ -8,8 +8,8 @@
 - Should a doubtful statement get a warning? Now it's either refused or taken, by its punctuation
   and some short lists of words, and that errs both ways.
   - These are taken with no flag, though a reading may dangle or a denial reach only half:
-    "she sings, and so", "she sings, yet", "she mows at 6 a.m. she is loud", "she sings — I weep"
-    and "is she kind". Only English stops count, so "？" and "。" don't.
+    "she sings, but so", "she mows at 6 a.m. she is loud", "she sings — I weep" and "is she kind".
+    Only English stops count, so "？" and "。" don't.
   - These are refused, though they're plain: "she is anything but", "Yet another cat is hers",
     "Sgt. Pepper is her dog" and "at 6 a.m. I hear her".
 
@@ -36,6 +36,8 @@
   that's set off by punctuation, as in "Besides, she sings".
 - It can't end with a conjunction such as "and" or "because", with a phrase like "it is untrue
   that", or with a clause that has only the partner's phrases, as in "she sings, and the truth is".
+- Other marks don't hide the comma, dash or "and" before a final "so" or "yet", so this is refused:
+  she says, "so". Two hyphens, or one with a space beside it, are a dash, and "&" is "and".
 - After an abbreviation, a new sentence begins at "I" or at a common word with a capital, such as
   "She". After a quoted stop or an ellipsis, it begins at any word with a capital. So "at 6 a.m. I
   hear her" is refused, unless it has a comma.

@@ -109,3 +109,8 @@ The proofs are about calls that return, so they don't rule out a crash or runnin
 The program doesn't understand your statements. It refuses the common ways of not being plain, such
 as a question mark or a final "and", but it can't always tell that one is half a sentence or two
 sentences, or that it contradicts another. NOTES.md has examples.
+
+A final "so" or "yet" is refused if a comma, a dash or the word "and" comes just before it. A hyphen
+inside a word is no dash. The program guesses no further. So "I told her so" and "she is a
+so-and-so" are taken, but so are "she sings so" and "she sings, but so", with no flag. And "she
+calls me so and so" is refused, unless you type its hyphens.

@@ -94,7 +94,7 @@ pub fn parse_words(typed: Str) -> Text {
   if sentences.is_question(words) { fail NotPlain.question }
   if sentences.has_several(words) { fail NotPlain.several_sentences }
   if first is "and" | "but" | "or" | "nor" | "yet" { fail NotPlain.leans_back }
-  if ends_unfinished(bare) { fail NotPlain.dangles }
+  if ends_unfinished(bare) or hangs_on_so_or_yet(words, bare) { fail NotPlain.dangles }
   if opens_with_connective(words) { fail NotPlain.leans_back }
 
   with_ordinary_opening(words)
@@ -148,6 +148,32 @@ fn ends_unfinished(bare: [Text]) -> Bool {
   }
 
   true
+}
+
+// As in "she sings, yet", "she sings—so" and "she sings and so", but not "I told her so".
+fn hangs_on_so_or_yet(words: Str, bare: [Text]) -> Bool {
+  if bare is not [.., "so" | "yet"] { return false }
+
+  joint = joint_before_last_word(words).replace("--", "—")
+  if joint.chars.any(c => c == ',' or is_dash(c)) { return true }
+
+  // A hyphen is a dash unless it's inside a word, where an "and" is no word either: "so-&-so".
+  if joint.chars.any(is_hyphen) { joint.has(' ') } else { bare is [.., "and", _] }
+}
+
+fn is_hyphen(c: Char) -> Bool { c is '-' | '‐' | '‑' }
+
+fn is_dash(c: Char) -> Bool {
+  unicode.category(c) is :dash_punctuation and not is_hyphen(c)
+}
+
+fn is_space_or_mark(c: Char) -> Bool { c.is_space() or unicode.is_punctuation_or_symbol(c) }
+
+// The spaces and marks between the last two words.
+fn joint_before_last_word(words: Str) -> Str {
+  through_last = unicode.split_suffix_where(words, is_space_or_mark).0
+  before_last = unicode.split_suffix_where(through_last, c => not is_space_or_mark(c)).0
+  unicode.split_suffix_where(before_last, is_space_or_mark).1
 }
 
 // Half a hinge doesn't count, since it can be a whole clause: "she mows and I will not".
