@@ -1,18 +1,5 @@
 # Notes
 
-## Open questions
-- Should an edit that breaks the poem be refused? The spec says "flagged", so the edit is made, and
-  the flag stays until the poem is right again. Some changes take two edits.
-- Does a hedged statement count as affirmed? Here "I suspect" affirms and "I doubt that" denies,
-  and the paraphrase shows that the speaker was tentative.
-- Should a doubtful statement get a warning? Now it's either refused or taken, by its punctuation
-  and some short lists of words, and that errs both ways.
-  - These are taken with no flag, though a reading may dangle or a denial reach only half:
-    "she sings, but so", "she mows at 6 a.m. she is loud", "she sings — I weep" and "is she kind".
-    Only English stops count, so "？" and "。" don't.
-  - These are refused, though they're plain: "she is anything but", "Yet another cat is hers",
-    "Sgt. Pepper is her dog" and "at 6 a.m. I hear her".
-
 ## Rules that must always hold
 1. The two poems have exactly the same lines in opposite order, apart from capitals and punctuation.
 2. When the partner writes, each of my statements is affirmed or denied in each direction as I asked.
@@ -27,6 +14,9 @@
 
 ## Other rules
 - The partner's phrases are a closed list. An edit can't add other words, except as a statement.
+- An edit that breaks the poem is made and flagged, and never refused for that, since some changes
+  take two edits. The flag stays until the poem is right again.
+- A hedged statement ("I suspect") counts as affirmed, and a doubted one ("I doubt that") as denied.
 - Two denials in a row cancel, and any hedge or doubt among them makes the speaker tentative.
 - A connective has to begin its sentence, so one that's next to a denial is flagged in one reading.
 - The partner never writes "but", "yet" or "all the same", since it can't tell what contrasts.
@@ -41,6 +31,13 @@
 - After an abbreviation, a new sentence begins at "I" or at a common word with a capital, such as
   "She". After a quoted stop or an ellipsis, it begins at any word with a capital. So "at 6 a.m. I
   hear her" is refused, unless it has a comma.
+- There are no warnings for doubtful statements. Each is taken or refused, by its punctuation and
+  some short lists of words, and that errs both ways.
+  - These are taken with no flag, though a reading may dangle or a denial reach only half:
+    "she sings, but so", "she mows at 6 a.m. she is loud", "she sings — I weep" and "is she kind".
+    Only English stops count, so "？" and "。" don't.
+  - These are refused, though they're plain: "she is anything but", "Yet another cat is hers",
+    "Sgt. Pepper is her dog" and "at 6 a.m. I hear her".
 - Invisible characters are dropped from a statement, except for the joiners and selectors after an
   emoji, a digit or a letter that isn't Latin.
 - A statement's final punctuation is dropped, even the minus of "C-". Its first word loses its
