@@ -17,3 +17,13 @@ test "$(sed -n '/^What the admirer/,$p' out | affirmed)" = 1200
 awk 'BEGIN { printf "down"; for (n = 0; n < 200000; n++) printf " she sings"; print "" }' |
   "$PROGRAM" > out
 test "$(grep -c 'she sings she sings\.$' out)" = 4
+
+# It's still one statement if it's said again with other apostrophes, and the reply has all of it.
+long() {
+  printf %s "$1"
+  awk -v words="$2" 'BEGIN { for (n = 0; n < 200000; n++) printf "%s", words; print "" }'
+}
+
+{ long down " she's loud"; long up " she’s loud"; } | "$PROGRAM" > out
+long "We had that one. It's now at line 3 (denied downward, affirmed upward):" " she’s loud" > reply
+sed -n 5p out | cmp - reply
