@@ -133,7 +133,6 @@ pub fn Poem.lines_above(self, gap: Size) -> Int {
 
   proof @passages_above(gap)
   prove range_list(0, @gaps.size) == range_list(0, gap) + range_list(gap, @gaps.size)
-  proof flat_map_join(range_list(0, gap), range_list(gap, @gaps.size), at => @passage(at))
   gap + @gaps[..gap].sum(phrases => phrases.size)
 }
 
