@@ -1,5 +1,9 @@
 # Notes
 
+## Open questions
+- Which reason should a statement get if it matches a phrase of mine and has another fault too, as
+  "and mind you" or "fool myself?" would? For now it's told that it's one of my phrases.
+
 ## Rules that must always hold
 1. The two poems have exactly the same lines in opposite order, apart from capitals and punctuation.
 2. When the partner writes, each of my statements is affirmed or denied in each direction as I asked.
@@ -11,21 +15,47 @@
    names.
 8. No statement is in my poem twice, whatever its capitals and whether its quotation marks and
    apostrophes are straight or curly, even after an edit or an `undo`.
+9. A phrase of mine affirms, denies, hedges and dangles just as a stock phrase of its kind does, in
+   both readings.
+10. Neither `teach` nor `drop` changes what either speaker has said, even in a flagged poem.
+11. Every phrase in my poem is in the phrasebook, and no statement is, even after an edit or an
+    `undo`.
 
 ## Other rules
-- The partner's phrases are a closed list. An edit can't add other words, except as a statement.
+- The phrasebook has the stock phrases and those that I've taught, less any that I've dropped. An
+  edit can't add other words, except as a statement.
+- Phrases are matched ignoring capitals and punctuation. A hyphen or an apostrophe inside a word
+  counts, and ' ‘ ’ are one there. Mine are also found however their accents are typed, and whatever
+  invisible characters are pasted with them.
+- A taught phrase is tidied as a statement is, and also loses any final question marks. If its last
+  character was a comma or a colon, that's its mark, which follows it in the middle of a sentence.
+- `teach` is refused for just these reasons, in this order: there's no such kind or no words, it has
+  an unprintable character or several sentences, it's in the phrasebook, or it matches a statement
+  in the poem. The last names the first such line.
+- A statement or a rewording that matches a phrase of mine is refused. The other rules for
+  statements go by the stock phrases alone, even those that I've dropped.
+- `drop` gives each line that had the phrase another of the same kind, an unused one of mine if there
+  is one, and changes no other line. It prints the poems only if a line changed. It's refused for a
+  phrase that isn't in the phrasebook, and for the last of a kind.
+- In the lines that it writes for a statement, `mend` or `again`, the partner puts no stock phrase,
+  and repeats none of mine, where one of mine that the resulting poem lacks would do. A denial and a
+  doubt do for each other, and so do a connective, an assurance and a hedge.
+- `undo` takes back a `teach` or a `drop` as one change, in the phrasebook and in the poem.
+- `phrases` lists mine after the stock ones of their kind, in the order taught, with no mark and with
+  "(yours)". Its heading explains a hinge by "I will not / pretend", even if I've dropped those.
 - An edit that breaks the poem is made and flagged, and never refused for that, since some changes
   take two edits. The flag stays until the poem is right again.
 - A hedged statement ("I suspect") counts as affirmed, and a doubted one ("I doubt that") as denied.
 - Two denials in a row cancel, and any hedge or doubt among them makes the speaker tentative.
 - A connective has to begin its sentence, so one that's next to a denial is flagged in one reading.
-- The partner never writes "but", "yet" or "all the same", since it can't tell what contrasts.
+- The partner never adds a contrast, such as "but" or one of mine, since it can't tell what
+  contrasts. It only writes one in place of another that I drop.
 - A statement is refused if it has no words, has an unprintable character, is several sentences or
   ends with a question mark. It can end by quoting a question, as in: she asks "why?"
-- It can't begin with "and", "but", "or", "nor" or "yet", or with one of the partner's connectives
+- It can't begin with "and", "but", "or", "nor" or "yet", or with one of the stock connectives
   that's set off by punctuation, as in "Besides, she sings".
 - It can't end with a conjunction such as "and" or "because", with a phrase like "it is untrue
-  that", or with a clause that has only the partner's phrases, as in "she sings, and the truth is".
+  that", or with a clause that has only stock phrases, as in "she sings, and the truth is".
 - Other marks don't hide the comma, dash or "and" before a final "so" or "yet", so this is refused:
   she says, "so". Two hyphens, or one with a space beside it, are a dash, and "&" is "and".
 - After an abbreviation, a new sentence begins at "I" or at a common word with a capital, such as
