@@ -1,19 +1,22 @@
 // Words one gap so that it serves both readings.
 import random
 import ./flags { Need, meets }
+import ./phrasebooks { Phrasebook }
 import ./phrases { Phrase, Role }
 import ./poems { Poem }
 
 // Chooses phrases, and remembers which ones the poem has, so as not to repeat itself.
-pub type Palette { uses: Map<Phrase, Int>, rng: random.Rng }
+pub type Palette { pub readonly book: read Phrasebook, uses: Map<Phrase, Int>, rng: random.Rng }
 
-pub fn Palette.new(poem: Poem, seed: Int) -> Palette {
+pub fn Palette.new(poem: Poem, book: Phrasebook, seed: Int) -> Palette {
+  from book
+
   var uses = Map<Phrase, Int>()
   for gap in poem.gaps {
     for phrase in gap { uses.increment(phrase) }
   }
 
-  Palette { uses, rng: random.new(seed) }
+  Palette { book, uses, rng: random.new(seed) }
 }
 
 fn Palette.uses_of(self, phrase: Phrase) -> Int { @uses.get(phrase) else 0 }
@@ -26,7 +29,7 @@ table spacing(role: Role) -> Int {
 }
 
 fn Palette.next_turn(self, role: Role) -> Int {
-  (phrases.with_role(role).sum(phrase => @uses_of(phrase)) + 1) * spacing(role)
+  (@book.with_role(role).sum(phrase => @uses_of(phrase)) + 1) * spacing(role)
 }
 
 // The position of the lowest score. A tie is settled by chance.
@@ -45,7 +48,7 @@ fn Palette.next_role(edit self, roles: [Role]) -> Role {
 fn Palette.pick(edit self, role: Role) -> Phrase {
   claim result.role == role
 
-  choices = phrases.with_role(role)
+  choices = @book.with_role(role)
   uses = choices.map(choice => @uses_of(choice))
   phrase = choices[@find_lowest(uses)]
   @uses.increment(phrase)

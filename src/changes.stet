@@ -3,6 +3,7 @@ import ./commands { Change, Objection }
 import ./edits
 import ./flags { is_sound, serves }
 import ./partner
+import ./phrasebooks { Phrasebook }
 import ./poems { Poem }
 import ./statements { Direction, Statement, has_no_repeats, is_same, times_said }
 
@@ -60,7 +61,7 @@ spec fn is_report(remark: [u8], number: Int, statement: Statement) -> Bool {
 }
 
 // Returns what the partner says about the change.
-pub fn apply(edit poem: Poem, change: Change, seed: Int) -> Text {
+pub fn apply(edit poem: Poem, book: Phrasebook, change: Change, seed: Int) -> Text {
   proved require has_no_repeats(poem.statements)
   claim has_no_repeats(poem.statements)
   claim is_done(old poem, change, poem)
@@ -70,35 +71,35 @@ pub fn apply(edit poem: Poem, change: Change, seed: Int) -> Text {
   claim if fails { poem == old poem }
 
   match change {
-    :say(statement) => say(edit poem, statement, seed)
+    :say(statement) => say(edit poem, statement, book, seed)
     :by_hand(by_hand) => {
-      poem = Poem.of(edits.applied(poem.lines(), by_hand))
+      poem = Poem.of(edits.applied(poem.lines(), by_hand, book))
       if flags.find(poem).is_empty() { "Both readings hold." } else { flagged }
     }
     :mend => {
       if flags.find(poem).is_empty() { fail Objection { message: "There's nothing to mend." } }
-      partner.mend(edit poem, seed)
+      partner.mend(edit poem, book, seed)
       "Mended. Both readings hold."
     }
     :again => {
       if poem.statements.is_empty() { fail Objection { message: "Give me some statements first." } }
-      poem = partner.compose(poem.statements, seed)
+      poem = partner.compose(poem.statements, book, seed)
       "How about this?"
     }
   }
 }
 
 // The poem that a change makes, or none if it's refused. This lets a claim speak of apply.
-pub fn applied(poem: Poem, change: Change, seed: Int) -> Poem? {
+pub fn applied(poem: Poem, book: Phrasebook, change: Change, seed: Int) -> Poem? {
   proved require has_no_repeats(poem.statements)
 
   var changed = copy poem
-  _ = apply(edit changed, change, seed) catch _ { return none }
+  _ = apply(edit changed, book, change, seed) catch _ { return none }
   changed
 }
 
 // A statement that's said again replaces itself, so that the writer can change who believes it.
-fn say(edit poem: Poem, statement: Statement, seed: Int) -> Text {
+fn say(edit poem: Poem, statement: Statement, book: Phrasebook, seed: Int) -> Text {
   proved require has_no_repeats(poem.statements)
   claim if is_sound(old poem) { is_sound(poem) }
   claim is_said_once((old poem).statements, statement, poem.statements)
@@ -107,10 +108,10 @@ fn say(edit poem: Poem, statement: Statement, seed: Int) -> Text {
   claim has_no_repeats(poem.statements)
 
   earlier = poem.statements.find_where(other => other.has_words_of(statement))
-  if earlier is some(at) { partner.withdraw(edit poem, at, seed) }
+  if earlier is some(at) { partner.withdraw(edit poem, at, book, seed) }
   proof after_withdrawing((old poem).statements, statement, earlier, poem.statements)
   spec rest = poem.statements
-  at = partner.add(edit poem, statement, seed)
+  at = partner.add(edit poem, statement, book, seed)
   proof after_adding(rest, statement, at, poem.statements)
 
   report(statement, poem.lines_above(at + 1), is_new: earlier is none)

@@ -1,11 +1,12 @@
 // What the writer can type.
 import unicode
+import ./phrasebooks { Phrasebook }
 import ./phrases { Phrase }
 import ./statements { Believers, Statement }
 
 // The numbers are line numbers as they were typed, and may be outside the poem.
 pub type Edit =
-  | insert(Int, Phrase)
+  | insert(Int, Text)
   | delete(Int)
   | move(Int, Int)
   | swap(Int, Int)
@@ -51,8 +52,8 @@ pub fn parse_statement_words(typed: Str) -> Text {
   statements.parse_words(typed) catch e { fail Objection { message: e.message } }
 }
 
-pub fn parse_phrase(typed: Str) -> Phrase {
-  phrases.find(typed) else fail Objection {
+pub fn parse_phrase(typed: Str, book: Phrasebook) -> Phrase {
+  book.find(typed) else fail Objection {
     message: "I don't know what that would do to its neighbors. Type phrases for the ones I know.",
   }
 }
@@ -65,7 +66,7 @@ fn one_number(typed: Str, form: Str) -> Int { typed.to_int() else fail usage(for
 fn parse_edit(verb: Str, operands: Str) -> Edit? {
   (first, rest) = first_word(operands)
   match verb {
-    "insert" => :insert(one_number(first, "insert N PHRASE"), parse_phrase(rest))
+    "insert" => :insert(one_number(first, "insert N PHRASE"), rest)
     "delete" => :delete(one_number(operands, "delete N"))
     "move" => :move(one_number(first, "move N M"), one_number(rest, "move N M"))
     "swap" => :swap(one_number(first, "swap N M"), one_number(rest, "swap N M"))
@@ -104,10 +105,10 @@ test "a statement begins with who believes it" {
 }
 
 test "an edit takes line numbers" {
-  expect parse("insert 2 It is untrue that") == :change(:by_hand(:insert(2, :untrue)))
+  expect parse("insert 2 It is untrue that") == :change(:by_hand(:insert(2, "It is untrue that")))
   expect parse("move 1  3") == :change(:by_hand(:move(1, 3)))
   expect parse(
     each("move 1", "move 1 2 3", "move a b", "move 1 99999999999999999999")
   ) fails Objection { message: "Write that as: move N M" }
-  expect parse(each("delete", "delete 1 2", "insert 1", "insert 1 hogwash")) fails Objection { .. }
+  expect parse(each("delete", "delete 1 2", "insert", "insert but")) fails Objection { .. }
 }

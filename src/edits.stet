@@ -1,9 +1,10 @@
 // The writer's own edits. They do just what they say, even if that breaks the poem.
 import ./commands { Edit, Objection }
+import ./phrasebooks { Phrasebook }
 import ./poems { Line, times_written }
 import ./statements { Statement }
 
-pub fn applied(take lines: List<Line>, by_hand: Edit) -> List<Line> {
+pub fn applied(take lines: List<Line>, by_hand: Edit, book: Phrasebook) -> List<Line> {
   // No edit makes a statement appear twice.
   claim if succeeds {
     every said: Statement {
@@ -12,7 +13,10 @@ pub fn applied(take lines: List<Line>, by_hand: Edit) -> List<Line> {
   }
 
   match by_hand {
-    :insert(number, phrase) => lines.insert(position(number, lines.size + 1), :phrase(phrase))
+    :insert(number, typed) => {
+      phrase = commands.parse_phrase(typed, book)
+      lines.insert(position(number, lines.size + 1), :phrase(phrase))
+    }
     :delete(number) => _ = lines.remove(position(number, lines.size))
     :move(from, to) => {
       target = position(to, lines.size)
@@ -22,7 +26,7 @@ pub fn applied(take lines: List<Line>, by_hand: Edit) -> List<Line> {
     :swap(first, second) => lines.swap(position(first, lines.size), position(second, lines.size))
     :reword(number, typed) => {
       at = position(number, lines.size)
-      lines[at] = reworded(lines, at, typed)
+      lines[at] = reworded(lines, at, typed, book)
     }
   }
 
@@ -44,8 +48,8 @@ fn position(number: Int, last: Int) -> Size {
 }
 
 // A statement keeps its believers.
-fn reworded(lines: [Line], at: Size, typed: Str) -> Line {
-  :statement(earlier) = lines[at] else return :phrase(commands.parse_phrase(typed))
+fn reworded(lines: [Line], at: Size, typed: Str, book: Phrasebook) -> Line {
+  :statement(earlier) = lines[at] else return :phrase(commands.parse_phrase(typed, book))
   statement = Statement { ..earlier, words: commands.parse_statement_words(typed) }
   twin = lines.find_where(line => line is :statement(other) and other.has_words_of(statement))
   if twin is some(other_at) and other_at != at {

@@ -1,6 +1,7 @@
 // Lays out the poems, their paraphrases and their flags, as lines to print.
 import ./flags { Flag }
 import ./paraphrases
+import ./phrasebooks { Phrasebook }
 import ./phrases { Role }
 import ./poems { Line, Poem }
 import ./statements { Direction }
@@ -177,11 +178,11 @@ table heading(role: Role) -> Str {
   :pretense   => "and one of these. \"I will not / pretend\" denies, and \"Pretend? / I will not.\" doesn't:"
 }
 
-pub fn phrasebook() -> List<Text> {
+pub fn phrasebook(book: Phrasebook) -> List<Text> {
   var page = List<Text>()
   for role in Role.all {
     page.push(heading(role))
-    for phrase in phrases.with_role(role) { page.push("  {phrase.words}") }
+    for phrase in book.with_role(role) { page.push("  {phrase.words}") }
   }
 
   page

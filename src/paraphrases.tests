@@ -1,6 +1,6 @@
 import ./listener
 import ./phrases { Phrase, Role }
-import ./samples { apples, kind, link, said, shortest }
+import ./samples { apples, kind, link, said, shortest, stock }
 
 test "the two speakers disagree" {
   expect paraphrase(shortest(), :downward)
@@ -43,7 +43,7 @@ test "every phrase, and every pair of them, is paraphrased as a listener hears i
 }
 
 test "so is every run of three or four roles" {
-  examples = Role.all.map(role => phrases.with_role(role)[0])
+  examples = Role.all.map(role => stock().with_role(role)[0])
   opening = [each(examples), each(examples)]
   for third in examples {
     expect_listener_agrees(opening + [third])

@@ -3,6 +3,7 @@
 import random
 import ./bridges { Palette }
 import ./flags { is_sound, need_at, serves }
+import ./phrasebooks { Phrasebook }
 import ./poems { Poem }
 import ./statements { Statement }
 
@@ -19,7 +20,7 @@ fn rewrite_gap(edit poem: Poem, gap: Size, edit palette: Palette) {
 }
 
 // Rewrites the gaps that are flagged.
-pub fn mend(edit poem: Poem, seed: Int) {
+pub fn mend(edit poem: Poem, book: Phrasebook, seed: Int) {
   claim is_sound(poem)
 
   // The writer's statements, their order and the phrases that work are all left alone.
@@ -28,7 +29,7 @@ pub fn mend(edit poem: Poem, seed: Int) {
     if serves(old poem, gap) { poem.gaps[gap] == (old poem).gaps[gap] }
   }
 
-  var palette = Palette(poem, seed)
+  var palette = Palette(poem, book, seed)
   for gap in 0..poem.gaps.size {
     if not flags.at_gap(poem, gap).is_empty() { rewrite_gap(edit poem, gap, edit palette) }
   }
@@ -65,7 +66,7 @@ fn best_gap(poem: Poem, statement: Statement) -> Size {
 }
 
 // Works a statement in, and returns its position among the statements.
-pub fn add(edit poem: Poem, statement: Statement, seed: Int) -> Size {
+pub fn add(edit poem: Poem, statement: Statement, book: Phrasebook, seed: Int) -> Size {
   claim if is_sound(old poem) { is_sound(poem) }
   claim result <= (old poem).statements.size
   claim serves(poem, result) and serves(poem, result + 1)
@@ -73,7 +74,7 @@ pub fn add(edit poem: Poem, statement: Statement, seed: Int) -> Size {
     == (old poem).statements[..result] + [statement] + (old poem).statements[result..]
 
   at = best_gap(poem, statement)
-  var palette = Palette(poem, seed)
+  var palette = Palette(poem, book, seed)
   poem.insert(at, statement)
   rewrite_gap(edit poem, at, edit palette)
   rewrite_gap(edit poem, at + 1, edit palette)
@@ -81,18 +82,18 @@ pub fn add(edit poem: Poem, statement: Statement, seed: Int) -> Size {
 }
 
 // Takes a statement out, and joins its neighbors.
-pub fn withdraw(edit poem: Poem, at: Size, seed: Int) {
+pub fn withdraw(edit poem: Poem, at: Size, book: Phrasebook, seed: Int) {
   require at < poem.statements.size
   claim if is_sound(old poem) { is_sound(poem) }
   claim poem.statements == (old poem).statements[..at] + (old poem).statements[at + 1..]
 
-  var palette = Palette(poem, seed)
+  var palette = Palette(poem, book, seed)
   poem.remove(at)
   rewrite_gap(edit poem, at, edit palette)
 }
 
 // Writes a new poem from the statements, in any order.
-pub fn compose(statements: [Statement], seed: Int) -> Poem {
+pub fn compose(statements: [Statement], book: Phrasebook, seed: Int) -> Poem {
   claim is_sound(result)
   claim is_permutation(result.statements, statements)
 
@@ -101,7 +102,7 @@ pub fn compose(statements: [Statement], seed: Int) -> Poem {
   for at, statement in shuffled {
     invariant is_sound(poem) and is_permutation(poem.statements, shuffled[..at])
 
-    _ = add(edit poem, statement, rng.below(Int.max_value()))
+    _ = add(edit poem, statement, book, rng.below(Int.max_value()))
   }
 
   poem

@@ -1,13 +1,13 @@
 import ./phrases { Role }
 import ./poems { Line }
-import ./samples { apples, kind, link }
+import ./samples { apples, kind, link, stock }
 import ./statements { Believers }
 
 fn roles(poem: Poem) -> List<List<Role>> { poem.gaps.map(gap => gap.map(phrase => phrase.role)) }
 
 fn mended(lines: [Line]) -> Poem {
   var poem = Poem.of(lines)
-  mend(edit poem, 0)
+  mend(edit poem, stock(), 0)
   poem
 }
 
@@ -28,7 +28,7 @@ fn numbered(beliefs: [Believers]) -> List<Statement> {
 
 test "complaints alternate with praise, whatever order they come in" {
   var poem = Poem.empty()
-  for statement in numbered([:up, :up, :down, :down]) { _ = add(edit poem, statement, 0) }
+  for statement in numbered([:up, :up, :down, :down]) { _ = add(edit poem, statement, stock(), 0) }
   expect poem.statements.map(statement => statement.believers) == [:down, :up, :down, :up]
   expect poem.gaps.map(gap => gap.size) == [0, 1, 1, 1, 0]
 }
@@ -41,19 +41,19 @@ test "a poem has no more hinges than it needs" (beliefs: List<Believers>, seed: 
   has_lone_denials = complaints + praises == 0 and beliefs.has(:neither)
   needed = if has_lone_denials { 2 } else { (complaints - praises).abs() }
 
-  poem = compose(numbered(beliefs), seed)
+  poem = compose(numbered(beliefs), stock(), seed)
   expect poem.gaps.count(gap => gap.size == 2) == needed
   expect flags.find(poem) == []
 }
 
 test "adding a statement leaves the writer's other phrases alone" {
   var poem = Poem.of([link(:but), apples(), link(:a_myth), kind()])
-  expect add(edit poem, Statement { words: "we share a hedge", believers: :both }, 0) == 2
+  expect add(edit poem, Statement { words: "we share a hedge", believers: :both }, stock(), 0) == 2
   expect poem.gaps[..2] == [[:but], [:a_myth]]
 }
 
 test "withdrawing the praise leaves a complaint with a hinge" {
   var poem = samples.shortest()
-  withdraw(edit poem, 1, 0)
+  withdraw(edit poem, 1, stock(), 0)
   expect roles(poem) == [[], [:pretense, :refusal]]
 }

@@ -1,5 +1,5 @@
-// The phrasebook: every line that a poem can hold besides the writer's statements. It's closed, so
-// that the program knows what each line does to its neighbors.
+// The lines that a poem can hold besides the writer's statements. Each has a role, so that the
+// program knows what it does to its neighbors.
 import unicode
 
 // What a phrase does to the statement that's read after it.
@@ -49,24 +49,6 @@ pub table Phrase | role: Role  | words: Str                   | mark: Str {
   make_believe   | :pretense   | "make believe"               | ""
   kid_myself     | :pretense   | "kid myself"                 | ""
 }
-
-pub fn with_role(role: Role) -> List<Phrase> {
-  claim every phrase in result { phrase.role == role }
-
-  Phrase.all.filter(phrase => phrase.role == role)
-}
-
-// Capitals and punctuation are ignored.
-pub fn find(typed: Str) -> Phrase? {
-  words = bare_words(typed)
-  Phrase.all.first_where(phrase => bare_words(phrase.words) == words)
-}
-
-test "a phrase is found as it's printed" (phrase: Phrase) {
-  expect find("{unicode.upper(phrase.words)}{phrase.mark}") == phrase
-}
-
-test "every role has a choice of phrases" { expect with_role(each(Role.all)).size >= 3 }
 
 // A hyphen or an apostrophe can be inside a word.
 fn parts_words(c: Char) -> Bool {

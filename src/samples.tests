@@ -1,10 +1,13 @@
 // Short ways to write a poem in a test.
+import ./phrasebooks { Phrasebook }
 import ./phrases { Phrase }
 import ./poems { Line, Poem }
 import ./statements { Believers, Statement }
 
 pub fn said(believers: Believers, words: Str) -> Line { :statement(Statement { words, believers }) }
 pub fn link(phrase: Phrase) -> Line { :phrase(phrase) }
+
+pub fn stock() -> Phrasebook { Phrasebook.stock() }
 
 pub fn apples() -> Line { said(:down, "she steals my apples") }
 pub fn kind() -> Line { said(:up, "she is kind") }

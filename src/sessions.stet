@@ -4,11 +4,16 @@ import ./changes
 import ./commands { Change, Command, Objection }
 import ./flags { is_sound }
 import ./pages
+import ./phrasebooks { Phrasebook }
 import ./poems { Poem }
 import ./statements { has_no_repeats }
 
 // The changes are all those that made the poem, so that undo can make it again without the last.
-pub type Session { pub readonly poem: Poem, changes: List<Change> = [] }
+pub type Session {
+  pub readonly poem: Poem,
+  pub readonly book: Phrasebook,
+  changes: List<Change> = [],
+}
   claim has_no_repeats(@poem.statements)
   claim made_by(@changes) == @poem
 
@@ -17,7 +22,7 @@ spec fn made_by(history: [Change]) -> Poem? {
   last = history.last() else return Poem.empty()
   before = try made_by(history[..history.size - 1])
   if has_no_repeats(before.statements) {
-    changes.applied(before, last, history.size - 1)
+    changes.applied(before, Phrasebook.stock(), last, history.size - 1)
   } else {
     none
   }
@@ -25,7 +30,7 @@ spec fn made_by(history: [Change]) -> Poem? {
 
 pub data Reply { lines: List<Text> = [], warnings: List<Text> = [], is_last: Bool = false }
 
-pub fn Session.new() -> Session { Session { poem: Poem.empty() } }
+pub fn Session.new() -> Session { Session { poem: Poem.empty(), book: Phrasebook.stock() } }
 
 // Returns none for a blank line.
 fn command_in(typed: [u8]) -> Command? {
@@ -119,7 +124,7 @@ pub fn Session.obey(edit self, command: Command) -> Reply {
     :undo => @undo()
     :show if @is_blank() => ["There's no poem yet. Try: down she steals my apples"]
     :show => pages.everything(@poem, :numbered)
-    :phrases => pages.phrasebook()
+    :phrases => pages.phrasebook(@book)
     :help => commands.help.lines().map(line => Text(line))
     :quit if @is_blank() => []
     :quit => pages.everything(@poem, :clean)
@@ -135,7 +140,7 @@ fn Session.make(edit self, change: Change) -> List<Text> {
   claim if succeeds { is_shown(result, :change(change), @poem) }
   claim if fails { self == old self }
 
-  remark = changes.apply(edit @poem, change, seed: @changes.size)
+  remark = changes.apply(edit @poem, @book, change, seed: @changes.size)
   @changes.push(change)
   if change is :say(_) { [remark] } else { @with_draft(remark) }
 }
@@ -152,7 +157,9 @@ fn Session.undo(edit self) -> List<Text> {
   for seed, change in @changes {
     invariant made_by(@changes[..seed]) == @poem and has_no_repeats(@poem.statements)
 
-    _ = changes.apply(edit @poem, change, seed) catch _ { panic("each change has worked before") }
+    _ = changes.apply(edit @poem, @book, change, seed) catch _ {
+      panic("each change has worked before")
+    }
   }
 
   @with_draft("Undone.")

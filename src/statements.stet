@@ -130,7 +130,10 @@ fn without_final_marks(text: Str) -> Str {
 fn opens_with_connective(words: Str) -> Bool {
   opening =
     unicode.split_prefix_where(words, c => c is not ',' | ':' | '.' | '…' | '-' | '–' | '—').0
-  phrases.find(opening) is some(phrase) and phrase.role is :connective | :contrast
+  bare = bare_words(opening)
+  Phrase.all.any(
+    phrase => phrase.role is :connective | :contrast and bare_words(phrase.words) == bare
+  )
 }
 
 // Most phrases can end a sentence ("she is vain, I suspect"), unless they're all that there is of

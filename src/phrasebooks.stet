@@ -1,0 +1,25 @@
+// The phrases that a poem may use.
+import ./phrases { Phrase, Role, bare_words }
+
+// Two texts match if they have the same key. It ignores capitals and punctuation.
+pub fn key_of(text: Str) -> List<Text> { bare_words(text) }
+
+// The key is kept because every lookup compares them all.
+pub data Entry { phrase: Phrase, key: List<Text> }
+
+pub type Phrasebook { pub readonly entries: List<Entry> }
+
+pub fn Phrasebook.stock() -> Phrasebook {
+  Phrasebook { entries: Phrase.all.map(phrase => Entry { phrase, key: key_of(phrase.words) }) }
+}
+
+pub fn Phrasebook.with_role(self, role: Role) -> List<Phrase> {
+  claim every phrase in result { phrase.role == role }
+
+  @entries.filter_map(entry => if entry.phrase.role == role { entry.phrase } else { none })
+}
+
+pub fn Phrasebook.find(self, words: Str) -> Phrase? {
+  key = key_of(words)
+  @entries.first_where(entry => entry.key == key)?.phrase
+}

@@ -1,0 +1,9 @@
+import unicode
+
+test "a phrase is found as it's printed" (phrase: Phrase) {
+  expect Phrasebook.stock().find("{unicode.upper(phrase.words)}{phrase.mark}") == phrase
+}
+
+test "every role has a choice of phrases" {
+  expect Phrasebook.stock().with_role(each(Role.all)).size >= 3
+}
