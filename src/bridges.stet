@@ -45,7 +45,7 @@ fn Palette.next_role(edit self, roles: [Role]) -> Role {
   roles[@find_lowest(turns)]
 }
 
-fn Palette.pick(edit self, role: Role) -> Phrase {
+pub fn Palette.pick(edit self, role: Role) -> Phrase {
   claim result.role == role
 
   choices = @book.with_role(role)

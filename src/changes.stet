@@ -1,4 +1,4 @@
-// Carries out the commands that change the poem.
+// Carries out the commands that change the poem or the phrasebook.
 import ./commands { Change, Objection }
 import ./edits
 import ./flags { is_sound, serves }
@@ -29,7 +29,7 @@ pub spec fn is_done(before: Poem, change: Change, after: Poem) -> Bool {
       }
     :again if before.statements.is_empty() => after == before
     :again => is_sound(after) and is_permutation(after.statements, before.statements)
-    :by_hand(_) => true
+    :by_hand(_) | :drop(_) => true
   }
 }
 
@@ -61,14 +61,14 @@ spec fn is_report(remark: [u8], number: Int, statement: Statement) -> Bool {
 }
 
 // Returns what the partner says about the change.
-pub fn apply(edit poem: Poem, book: Phrasebook, change: Change, seed: Int) -> Text {
+pub fn apply(edit poem: Poem, edit book: Phrasebook, change: Change, seed: Int) -> Text {
   proved require has_no_repeats(poem.statements)
   claim has_no_repeats(poem.statements)
   claim is_done(old poem, change, poem)
   claim if change is :say(statement) { succeeds and is_reported(result, statement, poem) }
   claim if change is :again { fails == (old poem).statements.is_empty() }
   claim if change is :mend { fails == is_sound(old poem) }
-  claim if fails { poem == old poem }
+  claim if fails { poem == old poem and book == old book }
 
   match change {
     :say(statement) => say(edit poem, statement, book, seed)
@@ -86,16 +86,27 @@ pub fn apply(edit poem: Poem, book: Phrasebook, change: Change, seed: Int) -> Te
       poem = partner.compose(poem.statements, book, seed)
       "How about this?"
     }
+    :drop(typed) => drop_phrase(edit poem, edit book, typed, seed)
   }
 }
 
-// The poem that a change makes, or none if it's refused. This lets a claim speak of apply.
-pub fn applied(poem: Poem, book: Phrasebook, change: Change, seed: Int) -> Poem? {
+// What a change makes, or none if it's refused. This lets a claim speak of apply.
+pub fn applied(poem: Poem, book: Phrasebook, change: Change, seed: Int) -> (Poem, Phrasebook)? {
   proved require has_no_repeats(poem.statements)
 
-  var changed = copy poem
-  _ = apply(edit changed, book, change, seed) catch _ { return none }
-  changed
+  var new_poem = copy poem, new_book = copy book
+  _ = apply(edit new_poem, edit new_book, change, seed) catch _ { return none }
+  (new_poem, new_book)
+}
+
+fn drop_phrase(edit poem: Poem, edit book: Phrasebook, typed: Str, seed: Int) -> Text {
+  phrase = book.find(typed) else fail Objection { message: "I don't have that phrase." }
+  if not book.remove(phrase) {
+    fail Objection { message: "That's my last {phrase.role.name}. Teach me another first." }
+  }
+
+  partner.replace_dropped(edit poem, phrase, book, seed)
+  "Dropped ({phrase.role.name}): {phrase.words}"
 }
 
 // A statement that's said again replaces itself, so that the writer can change who believes it.

@@ -12,7 +12,7 @@ pub type Edit =
   | swap(Int, Int)
   | reword(Int, Text)
 
-pub type Change = say(Statement) | by_hand(Edit) | mend | again
+pub type Change = say(Statement) | by_hand(Edit) | mend | again | drop(Text)
 pub type Command = change(Change) | undo | show | phrases | help | quit
 
 // Why a line can't be obeyed, in words for the writer.
@@ -32,6 +32,9 @@ pub const help = """
     move N M           make line N line M
     swap N M           exchange two lines
     reword N WORDS     change a statement's words, or one phrase for another
+
+  Choose the phrases that I write with:
+    drop PHRASE        take a phrase out of the phrasebook, and out of the poem
 
   At any time:
     show               print both poems, and what each speaker has said
@@ -87,6 +90,7 @@ pub fn parse(line: Str) -> Command {
   match (verb[..], rest) {
     ("mend", "") => :change(:mend)
     ("again", "") => :change(:again)
+    ("drop", _) => :change(:drop(rest))
     ("undo", "") => :undo
     ("show", "") => :show
     ("phrases", "") => :phrases

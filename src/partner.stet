@@ -4,6 +4,7 @@ import random
 import ./bridges { Palette }
 import ./flags { is_sound, need_at, serves }
 import ./phrasebooks { Phrasebook }
+import ./phrases { Phrase }
 import ./poems { Poem }
 import ./statements { Statement }
 
@@ -106,4 +107,17 @@ pub fn compose(statements: [Statement], book: Phrasebook, seed: Int) -> Poem {
   }
 
   poem
+}
+
+// Gives each line that has a dropped phrase another of the same role.
+pub fn replace_dropped(edit poem: Poem, dropped: Phrase, book: Phrasebook, seed: Int) {
+  var palette = Palette(poem, book, seed)
+  for gap in 0..poem.gaps.size {
+    var run = copy poem.gaps[gap]
+    for at in 0..run.size {
+      if run[at] == dropped { run[at] = palette.pick(dropped.role) }
+    }
+
+    poem.set_gap(gap, run)
+  }
 }

@@ -8,6 +8,8 @@ pub fn key_of(text: Str) -> List<Text> { bare_words(text) }
 pub data Entry { phrase: Phrase, key: List<Text> }
 
 pub type Phrasebook { pub readonly entries: List<Entry> }
+  // The partner always has a phrase for the job.
+  claim every role: Role { @entries.any(entry => entry.phrase.role == role) }
 
 pub fn Phrasebook.stock() -> Phrasebook {
   Phrasebook { entries: Phrase.all.map(phrase => Entry { phrase, key: key_of(phrase.words) }) }
@@ -22,4 +24,12 @@ pub fn Phrasebook.with_role(self, role: Role) -> List<Phrase> {
 pub fn Phrasebook.find(self, words: Str) -> Phrase? {
   key = key_of(words)
   @entries.first_where(entry => entry.key == key)?.phrase
+}
+
+// Returns false, and keeps the phrase, if it's the last of its role.
+pub fn Phrasebook.remove(edit self, phrase: Phrase) -> Bool {
+  if @with_role(phrase.role).all(other => other == phrase) { return false }
+
+  @entries.retain(entry => entry.phrase != phrase)
+  true
 }

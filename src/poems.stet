@@ -100,6 +100,8 @@ pub fn Poem.stance(self, gap: Size, direction: Direction) -> Stance? {
   follow(@run(gap, direction)).stance()
 }
 
+pub fn Poem.has_phrase(self, phrase: Phrase) -> Bool { @gaps.any(gap => gap.has(phrase)) }
+
 pub fn Poem.set_gap(edit self, gap: Size, take run: List<Phrase>) {
   require gap < @gaps.size
 

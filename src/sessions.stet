@@ -8,21 +8,22 @@ import ./phrasebooks { Phrasebook }
 import ./poems { Poem }
 import ./statements { has_no_repeats }
 
-// The changes are all those that made the poem, so that undo can make it again without the last.
+// The changes are all those that made the poem and the phrasebook, so that undo can make them again
+// without the last.
 pub type Session {
   pub readonly poem: Poem,
   pub readonly book: Phrasebook,
   changes: List<Change> = [],
 }
   claim has_no_repeats(@poem.statements)
-  claim made_by(@changes) == @poem
+  claim made_by(@changes) == (@poem, @book)
 
-// The poem that these changes make from nothing, or none if one of them is refused.
-spec fn made_by(history: [Change]) -> Poem? {
-  last = history.last() else return Poem.empty()
-  before = try made_by(history[..history.size - 1])
-  if has_no_repeats(before.statements) {
-    changes.applied(before, Phrasebook.stock(), last, history.size - 1)
+// What these changes make from nothing, or none if one of them is refused.
+spec fn made_by(history: [Change]) -> (Poem, Phrasebook)? {
+  last = history.last() else return (Poem.empty(), Phrasebook.stock())
+  (poem, book) = try made_by(history[..history.size - 1])
+  if has_no_repeats(poem.statements) {
+    changes.applied(poem, book, last, history.size - 1)
   } else {
     none
   }
@@ -66,7 +67,7 @@ spec fn is_shown(lines: [Text], command: Command, poem: Poem) -> Bool {
     :show => pages.shows_everything(lines, poem, :numbered)
     :quit => pages.shows_everything(lines, poem, :clean)
     :change(:say(statement)) => lines is [remark] and changes.is_reported(remark, statement, poem)
-    :phrases | :help => true
+    :change(:drop(_)) | :phrases | :help => true
     :change(_) | :undo => has_draft(lines, poem)
   }
 }
@@ -80,7 +81,7 @@ spec fn must_obey(poem: Poem, command: Command) -> Bool {
   match command {
     :change(:mend) => not is_sound(poem)
     :change(:again) => not poem.statements.is_empty()
-    :change(:by_hand(_)) | :undo => false
+    :change(:by_hand(_) | :drop(_)) | :undo => false
     else => true
   }
 }
@@ -140,9 +141,19 @@ fn Session.make(edit self, change: Change) -> List<Text> {
   claim if succeeds { is_shown(result, :change(change), @poem) }
   claim if fails { self == old self }
 
-  remark = changes.apply(edit @poem, @book, change, seed: @changes.size)
+  needs_draft = @needs_draft(change)
+  remark = changes.apply(edit @poem, edit @book, change, seed: @changes.size)
   @changes.push(change)
-  if change is :say(_) { [remark] } else { @with_draft(remark) }
+  if needs_draft { @with_draft(remark) } else { [remark] }
+}
+
+// Whether both poems should follow the remark on a change that's about to be made.
+fn Session.needs_draft(self, change: Change) -> Bool {
+  match change {
+    :say(_) => false
+    :drop(typed) => @book.find(typed) is some(phrase) and @poem.has_phrase(phrase)
+    :by_hand(_) | :mend | :again => true
+  }
 }
 
 fn Session.undo(edit self) -> List<Text> {
@@ -153,11 +164,11 @@ fn Session.undo(edit self) -> List<Text> {
 
   if @changes.pop() is none { fail Objection { message: "There's nothing to undo." } }
 
-  @poem = Poem.empty()
+  (@poem, @book) = (Poem.empty(), Phrasebook.stock())
   for seed, change in @changes {
-    invariant made_by(@changes[..seed]) == @poem and has_no_repeats(@poem.statements)
+    invariant made_by(@changes[..seed]) == (@poem, @book) and has_no_repeats(@poem.statements)
 
-    _ = changes.apply(edit @poem, @book, change, seed) catch _ {
+    _ = changes.apply(edit @poem, edit @book, change, seed) catch _ {
       panic("each change has worked before")
     }
   }

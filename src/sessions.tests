@@ -77,6 +77,7 @@ test "help prints every command" {
     "swap",
     "reword",
     "show",
+    "drop",
     "mend",
     "again",
     "undo",
