@@ -46,7 +46,7 @@ fn Palette.next_role(edit self, roles: [Role]) -> Role {
 }
 
 pub fn Palette.pick(edit self, role: Role) -> Phrase {
-  claim result.role == role
+  claim result.role() == role
 
   choices = @book.with_role(role)
   uses = choices.map(choice => @uses_of(choice))

@@ -102,11 +102,11 @@ pub fn applied(poem: Poem, book: Phrasebook, change: Change, seed: Int) -> (Poem
 fn drop_phrase(edit poem: Poem, edit book: Phrasebook, typed: Str, seed: Int) -> Text {
   phrase = book.find(typed) else fail Objection { message: "I don't have that phrase." }
   if not book.remove(phrase) {
-    fail Objection { message: "That's my last {phrase.role.name}. Teach me another first." }
+    fail Objection { message: "That's my last {phrase.role().name}. Teach me another first." }
   }
 
   partner.replace_dropped(edit poem, phrase, book, seed)
-  "Dropped ({phrase.role.name}): {phrase.words}"
+  "Dropped ({phrase.role().name}): {phrase.words()}"
 }
 
 // A statement that's said again replaces itself, so that the writer can change who believes it.

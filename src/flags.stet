@@ -97,9 +97,12 @@ pub fn find(poem: Poem) -> List<Flag> {
 pub proof fn sound_poems_never_dangle(poem: Poem) {
   require is_sound(poem)
   claim if poem.gaps[poem.statements.size] is [.., before, last] {
-    before.role == :pretense and last.role == :refusal
+    before.role() == :pretense and last.role() == :refusal
   }
 
-  claim if poem.gaps[0] is [last, before, ..] { before.role == :pretense and last.role == :refusal }
+  claim if poem.gaps[0] is [last, before, ..] {
+    before.role() == :pretense and last.role() == :refusal
+  }
+
   claim poem.gaps[0].size != 1 and poem.gaps[poem.statements.size].size != 1
 }

@@ -1,3 +1,4 @@
+import ./phrases { Stock }
 import ./poems { Line }
 import ./samples { apples, kind, link, said, shortest }
 
@@ -25,7 +26,7 @@ test "a hinge the wrong way up is flagged" {
 }
 
 test "a connective at either end dangles in the reading that ends there" {
-  connective = link(each(Phrase.plain_and, Phrase.but, Phrase.suspect, Phrase.truth))
+  connective = link(each(Stock.plain_and, Stock.but, Stock.suspect, Stock.truth))
   expect flags_of(shortest().lines() + [connective])
     == [Flag { gap: 2, direction: :downward, problem: :dangles }]
   expect flags_of([connective, apples(), link(:untrue), kind()])

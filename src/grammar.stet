@@ -56,7 +56,7 @@ pub fn Progress.stance(self) -> Stance? {
 
 pub spec fn progress_after(run: [Phrase]) -> Progress {
   last = run.last() else return :between_sentences
-  progress_after(run[..run.size - 1]).after(last.role)
+  progress_after(run[..run.size - 1]).after(last.role())
 }
 
 // Reads the phrases from the start of a sentence.
@@ -64,7 +64,7 @@ pub fn follow(run: [Phrase]) -> Progress {
   claim result == progress_after(run)
 
   var progress = Progress.between_sentences
-  for phrase in run { progress = progress.after(phrase.role) }
+  for phrase in run { progress = progress.after(phrase.role()) }
 
   progress
 }
@@ -72,11 +72,11 @@ pub fn follow(run: [Phrase]) -> Progress {
 // The only phrases that can end a reading are a question and its answer: "Pretend? I will not."
 pub proof fn only_an_answer_ends_a_sentence(run: [Phrase]) {
   claim if progress_after(run) is :between_sentences and run.size > 0 {
-    run.size >= 2 and run[run.size - 2].role == :pretense and run[run.size - 1].role == :refusal
+    run.size >= 2 and run[run.size - 2].role() == :pretense and run[run.size - 1].role() == :refusal
   }
 }
 
-spec fn is_hedged(run: [Phrase]) -> Bool { run.any(phrase => phrase.role is :hedge | :doubt) }
+spec fn is_hedged(run: [Phrase]) -> Bool { run.any(phrase => phrase.role() is :hedge | :doubt) }
 
 // A speaker is tentative just if there's a hedge or a doubt. With no hinge, a statement is affirmed
 // just if its denials cancel.
@@ -87,9 +87,9 @@ pub proof fn hedges_soften_and_denials_cancel(run: [Phrase]) {
     :tangled => true
   }
 
-  claim if run.all(phrase => phrase.role is not :refusal) {
+  claim if run.all(phrase => phrase.role() is not :refusal) {
     if progress_after(run).stance() is some(stance) {
-      stance.affirms == (run.count(phrase => phrase.role is :denial | :doubt) % 2 == 0)
+      stance.affirms == (run.count(phrase => phrase.role() is :denial | :doubt) % 2 == 0)
     }
   }
 

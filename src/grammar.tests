@@ -1,8 +1,11 @@
-fn stance_after(run: [Phrase]) -> Stance? { follow(run).stance() }
+import ./phrases { Stock }
+
+fn follow_stock(run: [Stock]) -> Progress { follow(run.map(stock => Phrase.stock(stock))) }
+fn stance_after(run: [Stock]) -> Stance? { follow_stock(run).stance() }
 
 test "a statement is affirmed unless something denies it" {
   expect stance_after([]) == Stance {}
-  expect stance_after([each(Phrase.besides, Phrase.but, Phrase.truth)]) == Stance {}
+  expect stance_after([each(Stock.besides, Stock.but, Stock.truth)]) == Stance {}
   expect stance_after([:untrue]) == Stance { affirms: false }
   expect stance_after([:but, :untrue]) == Stance { affirms: false }
 }
@@ -17,16 +20,16 @@ test "a hedge or a doubt makes the speaker tentative" {
 
 test "a hinge denies in one direction, and is complete in the other" {
   expect stance_after([:will_not, :pretend]) == Stance { affirms: false }
-  expect follow([:pretend, :will_not]) == :between_sentences
+  expect follow_stock([:pretend, :will_not]) == :between_sentences
 }
 
 test "half of a hinge leads to no statement" {
-  expect stance_after([each(Phrase.will_not, Phrase.pretend)]) is none
-  expect follow([:will_not, :untrue]) == :tangled
+  expect stance_after([each(Stock.will_not, Stock.pretend)]) is none
+  expect follow_stock([:will_not, :untrue]) == :tangled
 }
 
 test "a connective or a question can't come in the middle of a sentence" {
-  expect follow([:untrue, :plain_and]) == :tangled
-  expect follow([:plain_and, :but]) == :tangled
-  expect follow([:untrue, :pretend, :will_not]) == :tangled
+  expect follow_stock([:untrue, :plain_and]) == :tangled
+  expect follow_stock([:plain_and, :but]) == :tangled
+  expect follow_stock([:untrue, :pretend, :will_not]) == :tangled
 }

@@ -143,7 +143,7 @@ pub fn warnings(poem: Poem) -> List<Text> {
 }
 
 fn explain(poem: Poem, flag: Flag) -> Text {
-  run = poem.run(flag.gap, flag.direction).map(phrase => Text(phrase.words))
+  run = poem.run(flag.gap, flag.direction).map(phrase => Text(phrase.words()))
   above = poem.lines_above(flag.gap)
 
   // The numbers of the gap's first line and of the line after it, as they're read.
@@ -182,7 +182,7 @@ pub fn phrasebook(book: Phrasebook) -> List<Text> {
   var page = List<Text>()
   for role in Role.all {
     page.push(heading(role))
-    for phrase in book.with_role(role) { page.push("  {phrase.words}") }
+    for phrase in book.with_role(role) { page.push("  {phrase.words()}") }
   }
 
   page

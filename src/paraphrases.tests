@@ -1,6 +1,6 @@
 import ./listener
-import ./phrases { Phrase, Role }
-import ./samples { apples, kind, link, said, shortest, stock }
+import ./phrases { Role, Stock }
+import ./samples { apples, kind, link, said, shortest }
 
 test "the two speakers disagree" {
   expect paraphrase(shortest(), :downward)
@@ -26,7 +26,7 @@ test "a broken poem is paraphrased as it stands" {
 }
 
 // The run stands at both ends too, so that it opens each reading and may leave it dangling.
-fn expect_listener_agrees(run: [Phrase]) {
+fn expect_listener_agrees(run: [Stock]) {
   links = run.map(phrase => link(phrase))
   poem = Poem.of(links + [apples()] + links + [kind()] + links)
   for direction in Direction.all {
@@ -36,14 +36,14 @@ fn expect_listener_agrees(run: [Phrase]) {
 }
 
 test "every phrase, and every pair of them, is paraphrased as a listener hears it" {
-  for first in Phrase.all {
+  for first in Stock.all {
     expect_listener_agrees([first])
-    for second in Phrase.all { expect_listener_agrees([first, second]) }
+    for second in Stock.all { expect_listener_agrees([first, second]) }
   }
 }
 
 test "so is every run of three or four roles" {
-  examples = Role.all.map(role => stock().with_role(role)[0])
+  examples = Role.all.filter_map(role => Stock.all.first_where(phrase => phrase.role == role))
   opening = [each(examples), each(examples)]
   for third in examples {
     expect_listener_agrees(opening + [third])
@@ -51,4 +51,4 @@ test "so is every run of three or four roles" {
   }
 }
 
-test "so is any longer run" (run: List<Phrase>) { expect_listener_agrees(run) }
+test "so is any longer run" (run: List<Stock>) { expect_listener_agrees(run) }

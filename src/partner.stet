@@ -115,7 +115,7 @@ pub fn replace_dropped(edit poem: Poem, dropped: Phrase, book: Phrasebook, seed:
   for gap in 0..poem.gaps.size {
     var run = copy poem.gaps[gap]
     for at in 0..run.size {
-      if run[at] == dropped { run[at] = palette.pick(dropped.role) }
+      if run[at] == dropped { run[at] = palette.pick(dropped.role()) }
     }
 
     poem.set_gap(gap, run)

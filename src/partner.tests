@@ -3,7 +3,7 @@ import ./poems { Line }
 import ./samples { apples, kind, link, stock }
 import ./statements { Believers }
 
-fn roles(poem: Poem) -> List<List<Role>> { poem.gaps.map(gap => gap.map(phrase => phrase.role)) }
+fn roles(poem: Poem) -> List<List<Role>> { poem.gaps.map(gap => gap.map(phrase => phrase.role())) }
 
 fn mended(lines: [Line]) -> Poem {
   var poem = Poem.of(lines)
@@ -49,7 +49,7 @@ test "a poem has no more hinges than it needs" (beliefs: List<Believers>, seed: 
 test "adding a statement leaves the writer's other phrases alone" {
   var poem = Poem.of([link(:but), apples(), link(:a_myth), kind()])
   expect add(edit poem, Statement { words: "we share a hedge", believers: :both }, stock(), 0) == 2
-  expect poem.gaps[..2] == [[:but], [:a_myth]]
+  expect poem.gaps[..2] == [[:stock(:but)], [:stock(:a_myth)]]
 }
 
 test "withdrawing the praise leaves a complaint with a hinge" {

@@ -1,5 +1,5 @@
 // The phrases that a poem may use.
-import ./phrases { Phrase, Role, bare_words }
+import ./phrases { Phrase, Role, Stock, bare_words }
 
 // Two texts match if they have the same key. It ignores capitals and punctuation.
 pub fn key_of(text: Str) -> List<Text> { bare_words(text) }
@@ -7,18 +7,20 @@ pub fn key_of(text: Str) -> List<Text> { bare_words(text) }
 // The key is kept because every lookup compares them all.
 pub data Entry { phrase: Phrase, key: List<Text> }
 
+fn Entry.of(phrase: Phrase) -> Entry { Entry { phrase, key: key_of(phrase.words()) } }
+
 pub type Phrasebook { pub readonly entries: List<Entry> }
   // The partner always has a phrase for the job.
-  claim every role: Role { @entries.any(entry => entry.phrase.role == role) }
+  claim every role: Role { @entries.any(entry => entry.phrase.role() == role) }
 
 pub fn Phrasebook.stock() -> Phrasebook {
-  Phrasebook { entries: Phrase.all.map(phrase => Entry { phrase, key: key_of(phrase.words) }) }
+  Phrasebook { entries: Stock.all.map(stock => Entry.of(:stock(stock))) }
 }
 
 pub fn Phrasebook.with_role(self, role: Role) -> List<Phrase> {
-  claim every phrase in result { phrase.role == role }
+  claim every phrase in result { phrase.role() == role }
 
-  @entries.filter_map(entry => if entry.phrase.role == role { entry.phrase } else { none })
+  @entries.filter_map(entry => if entry.phrase.role() == role { entry.phrase } else { none })
 }
 
 pub fn Phrasebook.find(self, words: Str) -> Phrase? {
@@ -28,7 +30,7 @@ pub fn Phrasebook.find(self, words: Str) -> Phrase? {
 
 // Returns false, and keeps the phrase, if it's the last of its role.
 pub fn Phrasebook.remove(edit self, phrase: Phrase) -> Bool {
-  if @with_role(phrase.role).all(other => other == phrase) { return false }
+  if @with_role(phrase.role()).all(other => other == phrase) { return false }
 
   @entries.retain(entry => entry.phrase != phrase)
   true

@@ -1,7 +1,8 @@
 import unicode
 
-test "a phrase is found as it's printed" (phrase: Phrase) {
-  expect Phrasebook.stock().find("{unicode.upper(phrase.words)}{phrase.mark}") == phrase
+test "a phrase is found as it's printed" (phrase: Stock) {
+  expect Phrasebook.stock().find("{unicode.upper(phrase.words)}{phrase.mark}")
+    == Phrase.stock(phrase)
 }
 
 test "every role has a choice of phrases" {

@@ -7,11 +7,11 @@ pub type Line = statement(Statement) | phrase(Phrase)
 
 pub fn Line.words(self) -> Text {
   claim if self is :statement(statement) { result == statement.words }
-  claim if self is :phrase(phrase) { result == phrase.words }
+  claim if self is :phrase(phrase) { result == phrase.words() }
 
   match self {
     :statement(statement) => statement.words
-    :phrase(phrase) => phrase.words
+    :phrase(phrase) => phrase.words()
   }
 }
 

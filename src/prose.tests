@@ -1,7 +1,7 @@
 // Statements that are built from known parts, so that it's known whether each one is plain. They're
 // offered as a writer would, both as a new line and as a rewording.
 import unicode
-import ./phrases { Phrase }
+import ./phrases { Stock }
 import ./sessions { Session }
 
 fn is_taken(words: Str) -> Bool {
@@ -144,8 +144,8 @@ test "only a last word that's so or yet is looked at, and only what's just befor
 }
 
 // A hinge is left out, since "she mows and I will not" is a whole sentence.
-fn lead_ins() -> List<Phrase> {
-  Phrase.all.filter(phrase => phrase.role is not :refusal | :pretense)
+fn lead_ins() -> List<Stock> {
+  Stock.all.filter(phrase => phrase.role is not :refusal | :pretense)
 }
 
 test "a clause that has only begun is refused, whichever phrases begin it" {
@@ -155,7 +155,7 @@ test "a clause that has only begun is refused, whichever phrases begin it" {
 }
 
 test "no connective can open a statement" {
-  phrase = each(Phrase.all.filter(phrase => phrase.role is :connective | :contrast))
+  phrase = each(Stock.all.filter(phrase => phrase.role is :connective | :contrast))
   expect not is_taken("{phrase.words}{each(", ", ": ", "—", " - ", "... ")}she sings")
 }
 

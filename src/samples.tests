@@ -1,11 +1,11 @@
 // Short ways to write a poem in a test.
 import ./phrasebooks { Phrasebook }
-import ./phrases { Phrase }
+import ./phrases { Stock }
 import ./poems { Line, Poem }
 import ./statements { Believers, Statement }
 
 pub fn said(believers: Believers, words: Str) -> Line { :statement(Statement { words, believers }) }
-pub fn link(phrase: Phrase) -> Line { :phrase(phrase) }
+pub fn link(phrase: Stock) -> Line { :phrase(:stock(phrase)) }
 
 pub fn stock() -> Phrasebook { Phrasebook.stock() }
 

@@ -1,4 +1,4 @@
-import ./phrases { Phrase }
+import ./phrases { Stock }
 import ./samples
 
 fn after(lines: [Str]) -> Session {
@@ -61,7 +61,7 @@ test "a flag stays until the poem is right again" {
 
 test "the phrasebook lists every phrase" {
   var session = Session()
-  expect session.answer("phrases").lines.has("  {each(Phrase.all).words}")
+  expect session.answer("phrases").lines.has("  {each(Stock.all).words}")
 }
 
 test "help prints every command" {

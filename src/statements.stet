@@ -1,6 +1,6 @@
 // The writer's plain statements, and who believes them.
 import unicode
-import ./phrases { Phrase, bare_words }
+import ./phrases { Stock, bare_words }
 import ./sentences
 
 // The complainer reads downward, and the admirer reads upward.
@@ -131,7 +131,7 @@ fn opens_with_connective(words: Str) -> Bool {
   opening =
     unicode.split_prefix_where(words, c => c is not ',' | ':' | '.' | '…' | '-' | '–' | '—').0
   bare = bare_words(opening)
-  Phrase.all.any(
+  Stock.all.any(
     phrase => phrase.role is :connective | :contrast and bare_words(phrase.words) == bare
   )
 }
@@ -139,7 +139,7 @@ fn opens_with_connective(words: Str) -> Bool {
 // Most phrases can end a sentence ("she is vain, I suspect"), unless they're all that there is of
 // its last clause ("she is vain, and I suspect").
 fn ends_unfinished(bare: [Text]) -> Bool {
-  if Phrase.all.any(phrase => bare_words(phrase.words) == bare) { return true }
+  if Stock.all.any(phrase => bare_words(phrase.words) == bare) { return true }
 
   var rest = bare
   while rest.last() is some(last) and not conjunctions.has(last) {
@@ -180,10 +180,10 @@ fn joint_before_last_word(words: Str) -> Str {
 }
 
 // Half a hinge doesn't count, since it can be a whole clause: "she mows and I will not".
-fn final_lead_in(bare: [Text]) -> Phrase? {
+fn final_lead_in(bare: [Text]) -> Stock? {
   claim if result is some(phrase) { not bare_words(phrase.words).is_empty() }
 
-  Phrase.all.first_where(phrase => {
+  Stock.all.first_where(phrase => {
     words = bare_words(phrase.words)
     phrase.role is not :refusal | :pretense
       and not words.is_empty()

@@ -63,7 +63,7 @@ fn mark_after(line: Line, progress: Progress, is_last: Bool) -> Text {
     :phrase(_) if progress is :between_sentences => "."
     :phrase(_) if progress is :asking => "?"
     :phrase(_) if is_last => "..."
-    :phrase(phrase) => phrase.mark
+    :phrase(phrase) => phrase.mark()
   }
 }
 
@@ -89,7 +89,7 @@ pub fn reading(poem: Poem, direction: Direction) -> List<Verse> {
     is_capitalized = progress is :between_sentences
     progress = match lines[at] {
       :statement(_) => :between_sentences
-      :phrase(phrase) => progress.after(phrase.role)
+      :phrase(phrase) => progress.after(phrase.role())
     }
 
     mark = mark_after(lines[at], progress, is_last: done == lines.size - 1)

@@ -1,3 +1,4 @@
+import ./phrases { Taught }
 import ./samples { apples, kind, link, said }
 
 fn printed(lines: [Line], direction: Direction) -> Text {
@@ -31,4 +32,14 @@ test "quotation marks and accents are handled" {
 
 test "a line has the same number in both readings" {
   expect reading(samples.shortest(), :upward).map(verse => verse.number) == [3, 2, 1]
+}
+
+test "a taught phrase has its mark only in the middle of a sentence" {
+  fool = Line.phrase(:taught(Taught { role: :pretense, words: "fool myself", mark: ":" }))
+  wont = Line.phrase(:taught(Taught { role: :refusal, words: "I won't", mark: "," }))
+  expect printed([apples(), fool, wont], :downward)
+    == "She steals my apples. / Fool myself? / I won't."
+  expect printed([apples(), fool, wont], :upward)
+    == "I won't, / fool myself: / she steals my apples."
+  expect printed([apples(), wont], :downward) == "She steals my apples. / I won't..."
 }

@@ -1,5 +1,5 @@
 // Teaching and dropping phrases, as the writer sees it.
-import ./phrases { Phrase, Role }
+import ./phrases { Stock, Role }
 import ./samples { stock }
 import ./sessions { Session }
 
@@ -12,7 +12,7 @@ fn after(lines: [Str]) -> Session {
 fn Session.words(self) -> List<Text> { @poem.lines().map(line => line.words()) }
 
 test "a dropped phrase is unknown until that's undone" {
-  phrase = each(Phrase.all)
+  phrase = each(Stock.all)
   var session = after(["both she sings", "insert 1 {phrase.words}"])
   before = session
   expect session.answer("drop {phrase.words.upper_ascii()}?").lines[0]
@@ -44,7 +44,7 @@ test "a drop that changes no line prints no poem" {
 test "the last phrase of a kind is kept" {
   role = each(Role.all)
   var session = Session(), replies = List<Text>()
-  for phrase in stock().with_role(role) { replies = session.answer("drop {phrase.words}").lines }
+  for phrase in stock().with_role(role) { replies = session.answer("drop {phrase.words()}").lines }
   expect replies == ["That's my last {role.name}. Teach me another first."]
   expect session.book.with_role(role).size == 1
 }

@@ -2,20 +2,20 @@
 // only the printed replies.
 import random
 import ./listener
-import ./phrases { Phrase }
+import ./phrases { Stock }
 import ./sessions { Reply, Session }
 
 // There are few topics, so that steps often meet.
 type Topic = sings | bakes | snores | digs | waves | spies
 type Side = down | up | both | neither
-type Wording = statement(Topic) | phrase(Phrase)
+type Wording = statement(Topic) | phrase(Stock)
 
 // A number wraps around, so that it names a line of the poem or is just outside it.
 type Number = Int where 0 <= it <= 40
 
 type Step =
   | say(Side, Topic)
-  | insert(Number, Phrase)
+  | insert(Number, Stock)
   | delete(Number)
   | move(Number, Number)
   | swap(Number, Number)
@@ -231,7 +231,7 @@ fn pick<T: Copy>(edit rng: random.Rng, choices: [T]) -> T { choices[rng.below(ch
 
 fn draw_step(edit rng: random.Rng) -> Step {
   (first, second) = (rng.below(41), rng.below(41))
-  (topic, phrase) = (pick(edit rng, Topic.all), pick(edit rng, Phrase.all))
+  (topic, phrase) = (pick(edit rng, Topic.all), pick(edit rng, Stock.all))
   match rng.below(12) {
     0 | 1 => :say(pick(edit rng, Side.all), topic)
     2 => :insert(first, phrase)
