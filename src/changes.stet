@@ -3,7 +3,8 @@ import ./commands { Change, Objection }
 import ./edits
 import ./flags { is_sound, serves }
 import ./partner
-import ./phrasebooks { Phrasebook }
+import ./phrasebooks { Phrasebook, key_of }
+import ./phrases { Taught }
 import ./poems { Poem }
 import ./statements { Direction, Statement, has_no_repeats, is_same, times_said }
 
@@ -30,6 +31,7 @@ pub spec fn is_done(before: Poem, change: Change, after: Poem) -> Bool {
     :again if before.statements.is_empty() => after == before
     :again => is_sound(after) and is_permutation(after.statements, before.statements)
     :by_hand(_) | :drop(_) => true
+    :teach(_) => after == before
   }
 }
 
@@ -86,6 +88,7 @@ pub fn apply(edit poem: Poem, edit book: Phrasebook, change: Change, seed: Int) 
       poem = partner.compose(poem.statements, book, seed)
       "How about this?"
     }
+    :teach(taught) => teach(poem, edit book, taught)
     :drop(typed) => drop_phrase(edit poem, edit book, typed, seed)
   }
 }
@@ -99,8 +102,22 @@ pub fn applied(poem: Poem, book: Phrasebook, change: Change, seed: Int) -> (Poem
   (new_poem, new_book)
 }
 
+fn teach(poem: Poem, edit book: Phrasebook, taught: Taught) -> Text {
+  if book.find(taught.words) is some(known) {
+    fail Objection { message: "I have that one already ({known.role().name})." }
+  }
+
+  key = key_of(taught.words)
+  if poem.statements.find_where(statement => key_of(statement.words) == key) is some(at) {
+    fail Objection { message: "Line {poem.lines_above(at + 1)} already says that." }
+  }
+
+  book.add(taught)
+  "Learned ({taught.role.name}): {taught.words}{taught.mark}"
+}
+
 fn drop_phrase(edit poem: Poem, edit book: Phrasebook, typed: Str, seed: Int) -> Text {
-  phrase = book.find(typed) else fail Objection { message: "I don't have that phrase." }
+  phrase = book.find_typed(typed) else fail Objection { message: "I don't have that phrase." }
   if not book.remove(phrase) {
     fail Objection { message: "That's my last {phrase.role().name}. Teach me another first." }
   }

@@ -1,7 +1,7 @@
 // What the writer can type.
 import unicode
 import ./phrasebooks { Phrasebook }
-import ./phrases { Phrase }
+import ./phrases { Phrase, Role, Taught }
 import ./statements { Believers, Statement }
 
 // The numbers are line numbers as they were typed, and may be outside the poem.
@@ -12,7 +12,7 @@ pub type Edit =
   | swap(Int, Int)
   | reword(Int, Text)
 
-pub type Change = say(Statement) | by_hand(Edit) | mend | again | drop(Text)
+pub type Change = say(Statement) | by_hand(Edit) | mend | again | teach(Taught) | drop(Text)
 pub type Command = change(Change) | undo | show | phrases | help | quit
 
 // Why a line can't be obeyed, in words for the writer.
@@ -34,7 +34,9 @@ pub const help = """
     reword N WORDS     change a statement's words, or one phrase for another
 
   Choose the phrases that I write with:
+    teach KIND PHRASE  give me a phrase of your own
     drop PHRASE        take a phrase out of the phrasebook, and out of the poem
+  KIND is denial, doubt, hedge, assurance, connective, contrast, refusal or pretense.
 
   At any time:
     show               print both poems, and what each speaker has said
@@ -56,7 +58,7 @@ pub fn parse_statement_words(typed: Str) -> Text {
 }
 
 pub fn parse_phrase(typed: Str, book: Phrasebook) -> Phrase {
-  book.find(typed) else fail Objection {
+  book.find_typed(typed) else fail Objection {
     message: "I don't know what that would do to its neighbors. Type phrases for the ones I know.",
   }
 }
@@ -78,6 +80,17 @@ fn parse_edit(verb: Str, operands: Str) -> Edit? {
   }
 }
 
+fn parse_lesson(operands: Str) -> Taught {
+  form = "teach KIND PHRASE"
+  (kind, typed) = first_word(operands)
+  role = Role.from_name(kind.lower_ascii()) else fail usage(form)
+  (words, mark) = statements.parse_phrase(typed) catch e {
+    fail if e is :no_words { usage(form) } else { Objection { message: e.message } }
+  }
+
+  Taught { role, words, mark }
+}
+
 pub fn parse(line: Str) -> Command {
   (word, rest) = first_word(line)
   verb = word.trim_suffix(":").lower_ascii()
@@ -90,6 +103,7 @@ pub fn parse(line: Str) -> Command {
   match (verb[..], rest) {
     ("mend", "") => :change(:mend)
     ("again", "") => :change(:again)
+    ("teach", _) => :change(:teach(parse_lesson(rest)))
     ("drop", _) => :change(:drop(rest))
     ("undo", "") => :undo
     ("show", "") => :show

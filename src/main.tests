@@ -344,3 +344,73 @@ test "a statement can end on so or yet in other ways" with scenarios {
       """,
   )
 }
+
+test "the list of phrases has mine, and not those that are dropped" with scenarios {
+  expect_conversation(
+    """
+      teach assurance mark my words:
+      drop the truth is
+      teach assurance The truth is,
+      drop I dare say
+      teach hedge rumor has it
+      undo
+      drop but
+      undo
+      phrases
+
+      """,
+    """
+      {greeting}
+      Learned (assurance): mark my words:
+      Dropped (assurance): the truth is
+      Learned (assurance): the truth is,
+      Dropped (hedge): I dare say
+      Learned (hedge): rumor has it
+      Undone.
+      Dropped (contrast): but
+      Undone.
+      Denials turn the next statement around. Two of them cancel:
+        it is untrue that
+        it is a lie that
+        I do not believe
+        only a fool would say
+        you will never hear me say
+        it is nonsense to say
+        it is a myth that
+      Doubts are tentative denials:
+        I doubt that
+        I hardly think
+        it seems unlikely that
+      Hedges make the speaker tentative:
+        I suspect
+        it seems to me
+        I have a feeling that
+      Assurances change nothing:
+        it is true that
+        the plain fact is
+        it so happens that
+        mark my words (yours)
+        the truth is (yours)
+      Connectives have to begin a sentence, in both readings:
+        and
+        besides
+        what is more
+        and another thing
+        between you and me
+      So do contrasts:
+        but
+        yet
+        all the same
+      A hinge denies in only one direction. It's one of these refusals:
+        I will not
+        I refuse to
+        I would rather not
+        I see no reason to
+      and one of these. "I will not / pretend" denies, and "Pretend? / I will not." doesn't:
+        pretend
+        make believe
+        kid myself
+
+      """,
+  )
+}

@@ -182,7 +182,9 @@ pub fn phrasebook(book: Phrasebook) -> List<Text> {
   var page = List<Text>()
   for role in Role.all {
     page.push(heading(role))
-    for phrase in book.with_role(role) { page.push("  {phrase.words()}") }
+    for phrase in book.with_role(role) {
+      page.push("  {phrase.words()}{if phrase is :taught(_) { " (yours)" } else { "" }}")
+    }
   }
 
   page

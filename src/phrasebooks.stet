@@ -1,8 +1,10 @@
 // The phrases that a poem may use.
-import ./phrases { Phrase, Role, Stock, bare_words }
+import ./phrases { Phrase, Role, Stock, Taught, bare_words }
+import ./statements
 
-// Two texts match if they have the same key. It ignores capitals and punctuation.
-pub fn key_of(text: Str) -> List<Text> { bare_words(text) }
+// Two texts match if they have the same key. It ignores capitals, the punctuation around words, and
+// whether an apostrophe is straight or curly.
+pub fn key_of(text: Str) -> List<Text> { bare_words(text.replace("‘", "'").replace("’", "'")) }
 
 // The key is kept because every lookup compares them all.
 pub data Entry { phrase: Phrase, key: List<Text> }
@@ -27,6 +29,17 @@ pub fn Phrasebook.find(self, words: Str) -> Phrase? {
   key = key_of(words)
   @entries.first_where(entry => entry.key == key)?.phrase
 }
+
+// A taught phrase was tidied, so it's also looked for in a tidied copy of what's typed.
+pub fn Phrasebook.find_typed(self, typed: Str) -> Phrase? {
+  if @find(statements.normalized(typed)) is some(:taught(taught)) {
+    :taught(taught)
+  } else {
+    @find(typed)
+  }
+}
+
+pub fn Phrasebook.add(edit self, taught: Taught) { @entries.push(Entry.of(:taught(taught))) }
 
 // Returns false, and keeps the phrase, if it's the last of its role.
 pub fn Phrasebook.remove(edit self, phrase: Phrase) -> Bool {

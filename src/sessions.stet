@@ -67,7 +67,7 @@ spec fn is_shown(lines: [Text], command: Command, poem: Poem) -> Bool {
     :show => pages.shows_everything(lines, poem, :numbered)
     :quit => pages.shows_everything(lines, poem, :clean)
     :change(:say(statement)) => lines is [remark] and changes.is_reported(remark, statement, poem)
-    :change(:drop(_)) | :phrases | :help => true
+    :change(:teach(_) | :drop(_)) | :phrases | :help => true
     :change(_) | :undo => has_draft(lines, poem)
   }
 }
@@ -81,7 +81,7 @@ spec fn must_obey(poem: Poem, command: Command) -> Bool {
   match command {
     :change(:mend) => not is_sound(poem)
     :change(:again) => not poem.statements.is_empty()
-    :change(:by_hand(_) | :drop(_)) | :undo => false
+    :change(:by_hand(_) | :teach(_) | :drop(_)) | :undo => false
     else => true
   }
 }
@@ -150,8 +150,8 @@ fn Session.make(edit self, change: Change) -> List<Text> {
 // Whether both poems should follow the remark on a change that's about to be made.
 fn Session.needs_draft(self, change: Change) -> Bool {
   match change {
-    :say(_) => false
-    :drop(typed) => @book.find(typed) is some(phrase) and @poem.has_phrase(phrase)
+    :say(_) | :teach(_) => false
+    :drop(typed) => @book.find_typed(typed) is some(phrase) and @poem.has_phrase(phrase)
     :by_hand(_) | :mend | :again => true
   }
 }

@@ -77,6 +77,7 @@ test "help prints every command" {
     "swap",
     "reword",
     "show",
+    "teach",
     "drop",
     "mend",
     "again",

@@ -1,6 +1,6 @@
 // The writer's plain statements, and who believes them.
 import unicode
-import ./phrases { Stock, bare_words }
+import ./phrases { Mark, Stock, bare_words }
 import ./sentences
 
 // The complainer reads downward, and the admirer reads upward.
@@ -84,11 +84,8 @@ const conjunctions: List<Text> = [
 
 // Tidies what the writer typed into a statement's words.
 pub fn parse_words(typed: Str) -> Text {
-  // Words that look the same have to be stored the same, or a statement could get in twice.
-  spaced = unicode.nfc(unicode.words(without_invisibles(typed)).join(" "))
-  if spaced.char_list().any(c => c.is_unsafe_to_print()) { fail NotPlain.unprintable }
-
-  words = without_final_marks(spaced)
+  spaced = printable(typed)
+  words = unicode.split_suffix_where(spaced, is_final_mark).0
   bare = bare_words(words)
   [first, ..] = bare else fail NotPlain.no_words
   if sentences.is_question(words) { fail NotPlain.question }
@@ -98,6 +95,28 @@ pub fn parse_words(typed: Str) -> Text {
   if opens_with_connective(words) { fail NotPlain.leans_back }
 
   with_ordinary_opening(words)
+}
+
+// Tidies a phrase in the same way, and returns its words and its mark. It needn't be a sentence.
+pub fn parse_phrase(typed: Str) -> (Text, Mark) {
+  spaced = printable(typed)
+  words = unicode.split_suffix_where(spaced, c => is_final_mark(c) or c == '?').0
+  if bare_words(words).is_empty() { fail NotPlain.no_words }
+  if sentences.has_several(words) { fail NotPlain.several_sentences }
+
+  mark: Mark = if spaced.ends_with(",") { "," } else if spaced.ends_with(":") { ":" } else { "" }
+  (with_ordinary_opening(words), mark)
+}
+
+fn printable(typed: Str) -> Text {
+  spaced = normalized(typed)
+  if spaced.char_list().any(c => c.is_unsafe_to_print()) { fail NotPlain.unprintable }
+  spaced
+}
+
+// Words that look the same have to be stored the same, or a statement could get in twice.
+pub fn normalized(typed: Str) -> Text {
+  unicode.nfc(unicode.words(without_invisibles(typed)).join(" "))
 }
 
 // Pasted text can hold soft hyphens, zero-width spaces and the like. What's unsafe to print is left
@@ -122,9 +141,7 @@ fn can_shape(invisible: Char, base: Char) -> Bool {
       or (unicode.is_letter(base) and unicode.script(base) is not :latin))
 }
 
-fn without_final_marks(text: Str) -> Str {
-  unicode.split_suffix_where(text, c => " .!,;:…-–—".char_list().has(c)).0
-}
+fn is_final_mark(c: Char) -> Bool { " .!,;:…-–—".char_list().has(c) }
 
 // As in "Besides, she sings", but not "Besides the cat, she has a dog".
 fn opens_with_connective(words: Str) -> Bool {

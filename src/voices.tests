@@ -61,3 +61,60 @@ test "the same statements are refused after a drop" {
   expect session.answer("both {words}") == fresh.answer("both {words}")
   expect session.poem.statements == []
 }
+
+fn reply_to(line: Str, earlier: [Str] = []) -> Text {
+  var session = after(earlier)
+  session.answer(line).lines.join("\n")
+}
+
+test "every kind can be taught, in any capitals, and help names it" {
+  kind = each(Role.all).name
+  expect reply_to("teach {kind.upper_ascii()} my word") == "Learned ({kind}): my word"
+  expect reply_to("help").lines().any(line => line.starts_with("KIND") and line.contains(kind))
+}
+
+test "a phrase is tidied, and only a last comma or colon is its mark" {
+  (typed, learned) = each(
+    ("The  fact\u{ad} is...", "the fact is"),
+    ("i swear ?!", "I swear"),
+    ("Pigs may fly", "Pigs may fly"),
+    ("mind you , \u{200b}", "mind you,"),
+    ("guess what?:", "guess what:"),
+    ("mind you,.", "mind you"),
+    ("mind you,?", "mind you"),
+    ("mind you;", "mind you"),
+    ("or else, because", "or else, because"),
+    ("(who knows?)", "(who knows?)"),
+    ("e\u{301}coute", "écoute"),
+  )
+  expect reply_to("teach hedge {typed}") == "Learned (hedge): {learned}"
+}
+
+test "a lesson gets the first reason that it's refused for" {
+  poem = ["both she sings", "both she digs, I fear", "both she digs I fear", "teach hedge no no"]
+  expect reply_to(each("teach insult \u{1b}", "teach hedge", "teach hedge ?", "teach hedge *. *"))
+    == "Write that as: teach KIND PHRASE"
+  expect reply_to("teach hedge No. \u{1b} No") == "That has a character that I can't print."
+  expect reply_to("teach doubt No. No", poem).starts_with("One sentence at a time")
+  expect reply_to("teach doubt No, no!", poem) == "I have that one already (hedge)."
+  expect reply_to("teach doubt She digs—I fear", poem) == "Line 3 already says that."
+}
+
+test "a phrase is found however it's typed" {
+  (taught, typed) = (each("'", "‘", "’"), each("'", "‘", "’"))
+  lesson = "teach doubt c\u{327}a m{taught}e\u{301}ton\u{ad}ne"
+  phrase = each("“ÇA M{typed}ÉTONNE!”", "c\u{327}a m{typed}e\u{301}ton\u{ad}ne")
+  expect reply_to("insert 1 {phrase}", [lesson]).contains("1  Ça m{taught}étonne...")
+  expect reply_to("reword 1 {phrase}", [lesson, "insert 1 and"]).contains("1  Ça m{taught}étonne")
+  expect reply_to("teach hedge {phrase}", [lesson]) == "I have that one already (doubt)."
+  expect reply_to("drop {phrase}", [lesson]) == "Dropped (doubt): ça m{taught}étonne"
+}
+
+test "an apostrophe inside a word still makes a difference" {
+  expect reply_to("teach hedge well", ["teach refusal we'll"]) == "Learned (hedge): well"
+}
+
+test "a dropped phrase can be taught as another kind" {
+  var session = after(["drop yet", "teach denial yet", "up she sings", "reword 1 yet", "delete 2"])
+  expect session.answer("show").lines.has("  I deny that she sings.")
+}
