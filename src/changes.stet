@@ -67,13 +67,23 @@ pub fn apply(edit poem: Poem, edit book: Phrasebook, change: Change, seed: Int) 
   proved require has_no_repeats(poem.statements)
   claim has_no_repeats(poem.statements)
   claim is_done(old poem, change, poem)
-  claim if change is :say(statement) { succeeds and is_reported(result, statement, poem) }
+  claim if change is :say(statement) {
+    if (old book).find(statement.words) is none {
+      succeeds and is_reported(result, statement, poem)
+    } else {
+      fails
+    }
+  }
+
   claim if change is :again { fails == (old poem).statements.is_empty() }
   claim if change is :mend { fails == is_sound(old poem) }
   claim if fails { poem == old poem and book == old book }
 
   match change {
-    :say(statement) => say(edit poem, statement, book, seed)
+    :say(statement) => {
+      commands.refuse_if_phrase(statement.words, book)
+      say(edit poem, statement, book, seed)
+    }
     :by_hand(by_hand) => {
       poem = Poem.of(edits.applied(poem.lines(), by_hand, book))
       if flags.find(poem).is_empty() { "Both readings hold." } else { flagged }

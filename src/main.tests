@@ -414,3 +414,51 @@ test "the list of phrases has mine, and not those that are dropped" with scenari
       """,
   )
 }
+
+test "what teach refuses, and a statement that is a phrase of mine" with scenarios {
+  expect_conversation(
+    """
+      teach
+      teach insult she would say
+      teach denial ...
+      teach denial No. I will never say
+      teach hedge I DOUBT THAT
+      both she sings
+      teach assurance She sings!
+      teach assurance I swear
+      down I swear!
+      reword 1 i swear
+      drop besides
+      both Besides, she hums
+
+      """,
+    """
+      {greeting}
+      Write that as: teach KIND PHRASE
+      Write that as: teach KIND PHRASE
+      Write that as: teach KIND PHRASE
+      One sentence at a time, please: a denial only reaches the first. If that is just one, leave out the stop in its middle.
+      I have that one already (doubt).
+      Added at line 1 (affirmed downward, affirmed upward): she sings
+      Line 1 already says that.
+      Learned (assurance): I swear
+      That's one of your phrases, so it can't be a statement.
+      That's one of your phrases, so it can't be a statement.
+      Dropped (connective): besides
+      That begins with a connective. Please leave the joining to me.
+
+      Read downward, by the complainer:
+        She sings.
+
+      Read upward, by the admirer:
+        She sings.
+
+      What the complainer has said:
+        I'm sure that she sings.
+
+      What the admirer has said:
+        I'm sure that she sings.
+
+      """,
+  )
+}

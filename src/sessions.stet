@@ -34,9 +34,9 @@ pub data Reply { lines: List<Text> = [], warnings: List<Text> = [], is_last: Boo
 pub fn Session.new() -> Session { Session { poem: Poem.empty(), book: Phrasebook.stock() } }
 
 // Returns none for a blank line.
-fn command_in(typed: [u8]) -> Command? {
+fn command_in(typed: [u8], book: Phrasebook) -> Command? {
   line = typed.utf8() else fail Objection { message: "I can only read UTF-8." }
-  if unicode.trim(line).is_empty() { none } else { commands.parse(line) }
+  if unicode.trim(line).is_empty() { none } else { commands.parse(line, book) }
 }
 
 // What a command does to a session.
@@ -76,9 +76,11 @@ spec fn has_draft(lines: [Text], poem: Poem) -> Bool {
   lines.size > 0 and pages.shows_both_ways(lines[1..], poem.layout(), :numbered)
 }
 
-// The partner only refuses to write when it has nothing to work on.
-spec fn must_obey(poem: Poem, command: Command) -> Bool {
+// The partner only refuses to write when it has nothing to work on, or is given a phrase as a
+// statement.
+spec fn must_obey(poem: Poem, book: Phrasebook, command: Command) -> Bool {
   match command {
+    :change(:say(statement)) => book.find(statement.words) is none
     :change(:mend) => not is_sound(poem)
     :change(:again) => not poem.statements.is_empty()
     :change(:by_hand(_) | :teach(_) | :drop(_)) | :undo => false
@@ -87,15 +89,19 @@ spec fn must_obey(poem: Poem, command: Command) -> Bool {
 }
 
 pub fn Session.answer(edit self, typed: [u8]) -> Reply {
-  claim if command_in(typed) returns some(command) {
+  claim if command_in(typed, old @book) returns some(command) {
     is_obeyed(old self, command, self)
-      and (if must_obey(old @poem, command) { result.warnings.is_empty() == is_sound(@poem) })
+      and (if must_obey(old @poem, old @book, command) {
+        result.warnings.is_empty() == is_sound(@poem)
+      })
   } else {
     self == old self
   }
 
-  claim if command_in(typed) returns some(command) {
-    if must_obey(old @poem, command) or self != old self { is_shown(result.lines, command, @poem) }
+  claim if command_in(typed, old @book) returns some(command) {
+    if must_obey(old @poem, old @book, command) or self != old self {
+      is_shown(result.lines, command, @poem)
+    }
   }
 
   // Whatever is typed, the poem never breaks in silence, and there's never a false alarm.
@@ -103,7 +109,7 @@ pub fn Session.answer(edit self, typed: [u8]) -> Reply {
   claim if is_sound(@poem) { result.warnings.is_empty() }
 
   {
-    if command_in(typed) is some(command) { @obey(command) } else { Reply {} }
+    if command_in(typed, @book) is some(command) { @obey(command) } else { Reply {} }
   } catch Objection(objection) {
     Reply { lines: [objection.message] }
   }
@@ -111,7 +117,7 @@ pub fn Session.answer(edit self, typed: [u8]) -> Reply {
 
 pub fn Session.obey(edit self, command: Command) -> Reply {
   claim is_obeyed(old self, command, self)
-  claim if must_obey(old @poem, command) { succeeds }
+  claim if must_obey(old @poem, old @book, command) { succeeds }
   claim if succeeds { is_shown(result.lines, command, @poem) }
   claim if fails { self == old self }
   claim if command is :undo { fails == (old @changes).is_empty() }

@@ -118,3 +118,22 @@ test "a dropped phrase can be taught as another kind" {
   var session = after(["drop yet", "teach denial yet", "up she sings", "reword 1 yet", "delete 2"])
   expect session.answer("show").lines.has("  I deny that she sings.")
 }
+
+test "a phrase of mine can't be a statement, even if that has another fault" {
+  phrase = each("I can't deny", "and mind you", "the truth is", "well now")
+  var session = after(["both she sings", "drop the truth is", "teach assurance {phrase}"])
+  before = session
+  typed = each(phrase, "“{phrase.upper_ascii()}!”", "{phrase}?", phrase.replace("'", "‘"))
+  expect session.answer(
+    "{each("down", "reword 1")} {typed.replace(" ", each(" ", ". ", " \u{ad}"))}"
+  ).lines == ["That's one of your phrases, so it can't be a statement."]
+  expect session == before
+}
+
+test "a statement can have a phrase of mine in it, or be one that I've dropped" {
+  var session =
+    after(["teach connective mind you,", "teach denial I deny that", "teach hedge I fear"])
+  _ = session.answer(each("drop I fear", "undo"))
+  words = each("mind you, she sings", "she sings, and mind you", "I say I deny that", "I fear")
+  expect session.answer("both {words}").lines[0].starts_with("Added")
+}
