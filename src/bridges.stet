@@ -5,7 +5,8 @@ import ./phrasebooks { Phrasebook }
 import ./phrases { Phrase, Role }
 import ./poems { Poem }
 
-// Chooses phrases, and remembers which ones the poem has, so as not to repeat itself.
+// Chooses phrases, and remembers which ones the poem has, so as not to repeat itself. A taught
+// phrase that the poem lacks comes before any other.
 pub type Palette { pub readonly book: read Phrasebook, uses: Map<Phrase, Int>, rng: random.Rng }
 
 pub fn Palette.new(poem: Poem, book: Phrasebook, seed: Int) -> Palette {
@@ -38,21 +39,47 @@ fn Palette.find_lowest(edit self, scores: [Int]) -> Int {
     else panic("there's always a choice")
 }
 
+// Any taught phrase with one of these roles that the poem lacks.
+fn Palette.find_unused_taught(edit self, roles: [Role]) -> Phrase? {
+  unused = @book.entries.filter(entry => {
+    entry.phrase is :taught(taught) and roles.has(taught.role) and @uses_of(entry.phrase) == 0
+  })
+
+  if unused.is_empty() { none } else { unused[@rng.below(unused.size)].phrase }
+}
+
 fn Palette.next_role(edit self, roles: [Role]) -> Role {
   claim roles.has(result)
+
+  if @find_unused_taught(roles) is some(phrase) { return phrase.role() }
 
   turns = roles.map(role => @next_turn(role))
   roles[@find_lowest(turns)]
 }
 
+fn Palette.least_used(edit self, role: Role) -> Phrase {
+  choices = @book.with_role(role)
+  uses = choices.map(choice => @uses_of(choice))
+  choices[@find_lowest(uses)]
+}
+
 pub fn Palette.pick(edit self, role: Role) -> Phrase {
   claim result.role() == role
 
-  choices = @book.with_role(role)
-  uses = choices.map(choice => @uses_of(choice))
-  phrase = choices[@find_lowest(uses)]
+  phrase = @find_unused_taught([role]) else @least_used(role)
   @uses.increment(phrase)
   phrase
+}
+
+// Exchanges a stock phrase or a repeat for an unused taught phrase, if one has any of these roles.
+pub fn Palette.improve(edit self, phrase: Phrase, roles: [Role]) -> Phrase {
+  uses = @uses_of(phrase)
+  if phrase is :taught(_) and uses == 1 { return phrase }
+
+  better = @find_unused_taught(roles) else return phrase
+  @uses[phrase] = uses - 1
+  @uses.increment(better)
+  better
 }
 
 // Returns a gap's phrases from top to bottom.
@@ -60,8 +87,8 @@ pub fn Palette.bridge(edit self, downward: Need, upward: Need) -> List<Phrase> {
   claim meets(result, downward) and meets(result.reversed(), upward)
 
   match (downward, upward) {
-    (:denial, :denial) => [@pick(@next_role([:denial, :doubt]))]
-    (:affirmation, :affirmation) => [@pick(@next_role([:connective, :assurance, :hedge]))]
+    (:denial, :denial) => [@pick(@next_role(Role.denial.equivalents()))]
+    (:affirmation, :affirmation) => [@pick(@next_role(Role.connective.equivalents()))]
     (:denial, _) => [@pick(:refusal), @pick(:pretense)]
     (_, :denial) => [@pick(:pretense), @pick(:refusal)]
     (:ending, _) | (_, :ending) => []

@@ -152,6 +152,14 @@ fn say(edit poem: Poem, statement: Statement, book: Phrasebook, seed: Int) -> Te
   at = partner.add(edit poem, statement, book, seed)
   proof after_adding(rest, statement, at, poem.statements)
 
+  // The gap that closed over the earlier copy has moved down, if the statement is now above it.
+  var written: List<Int> = [at, at + 1]
+  if earlier is some(gap) and gap != at {
+    written.push(if gap > at { gap + 1 } else { gap })
+  }
+
+  partner.prefer_taught(edit poem, written, book, seed)
+
   report(statement, poem.lines_above(at + 1), is_new: earlier is none)
 }
 

@@ -20,6 +20,28 @@ fn rewrite_gap(edit poem: Poem, gap: Size, edit palette: Palette) {
   poem.set_gap(gap, run)
 }
 
+// Rewriting a gap can free a taught phrase that was passed over because the poem had it. So every
+// change ends by offering those to the gaps that it wrote.
+pub fn prefer_taught(edit poem: Poem, written: [Int], book: Phrasebook, seed: Int) {
+  require every gap in written { 0 <= gap < poem.gaps.size }
+
+  if not book.has_taught() { return }
+
+  var palette = Palette(poem, book, seed)
+  for gap in written {
+    run: List<Phrase> = match poem.gaps[gap] {
+      [lone] => [palette.improve(lone, lone.role().equivalents())]
+      [first, second] => [
+        palette.improve(first, [first.role()]),
+        palette.improve(second, [second.role()]),
+      ]
+      else => continue
+    }
+
+    poem.set_gap(gap, run)
+  }
+}
+
 // Rewrites the gaps that are flagged.
 pub fn mend(edit poem: Poem, book: Phrasebook, seed: Int) {
   claim is_sound(poem)
@@ -30,11 +52,15 @@ pub fn mend(edit poem: Poem, book: Phrasebook, seed: Int) {
     if serves(old poem, gap) { poem.gaps[gap] == (old poem).gaps[gap] }
   }
 
-  var palette = Palette(poem, book, seed)
+  var palette = Palette(poem, book, seed), written = List<Int>()
   for gap in 0..poem.gaps.size {
-    if not flags.at_gap(poem, gap).is_empty() { rewrite_gap(edit poem, gap, edit palette) }
+    if not flags.at_gap(poem, gap).is_empty() {
+      rewrite_gap(edit poem, gap, edit palette)
+      written.push(gap)
+    }
   }
 
+  prefer_taught(edit poem, written, book, seed)
   proof flags.sound_if_every_gap_serves(poem)
 }
 
@@ -106,6 +132,7 @@ pub fn compose(statements: [Statement], book: Phrasebook, seed: Int) -> Poem {
     _ = add(edit poem, statement, book, rng.below(Int.max_value()))
   }
 
+  prefer_taught(edit poem, List.filled_by(poem.gaps.size, gap => gap), book, seed)
   poem
 }
 

@@ -25,6 +25,8 @@ pub fn Phrasebook.with_role(self, role: Role) -> List<Phrase> {
   @entries.filter_map(entry => if entry.phrase.role() == role { entry.phrase } else { none })
 }
 
+pub fn Phrasebook.has_taught(self) -> Bool { @entries.any(entry => entry.phrase is :taught(_)) }
+
 pub fn Phrasebook.find(self, words: Str) -> Phrase? {
   key = key_of(words)
   @entries.first_where(entry => entry.key == key)?.phrase

@@ -13,6 +13,15 @@ pub type Role =
   | refusal     // with a pretense, makes a hinge (see grammar.stet)
   | pretense
 
+// The roles that do the same job as this one, when it's the only phrase between two statements.
+pub fn Role.equivalents(self) -> List<Role> {
+  match self {
+    :denial | :doubt => [:denial, :doubt]
+    :connective | :assurance | :hedge => [:connective, :assurance, :hedge]
+    :contrast | :refusal | :pretense => [self]
+  }
+}
+
 // The phrases that the partner starts with.
 pub table Stock | role: Role  | words: Str                   | mark: Str {
   untrue        | :denial     | "it is untrue that"          | ""

@@ -137,3 +137,28 @@ test "a statement can have a phrase of mine in it, or be one that I've dropped" 
   words = each("mind you, she sings", "she sings, and mind you", "I say I deny that", "I fear")
   expect session.answer("both {words}").lines[0].starts_with("Added")
 }
+
+test "a phrase of mine is kept when the gap that had it is rewritten" {
+  lesson = "teach {each("denial", "doubt")} pigs will fly before I say"
+  var session = after([lesson, "down a", "up b", "insert 2 but"])
+  _ = session.answer(each("mend", "again", "down a", "up b", "both c", "neither c"))
+  expect session.words().has("pigs will fly before I say")
+}
+
+test "the partner adds no contrast of mine, and leaves the lines that work" {
+  var session = after(["down a", "up b", "teach denial no way", "teach contrast then again"])
+  before = session.words()
+  for line in ["both c", "both d", "insert 1 and", "mend"] { _ = session.answer(line) }
+  expect session.words()[..3] == before
+  expect not session.words().has("then again")
+}
+
+test "a dropped phrase gives way to unused ones of mine, but only of its own kind" {
+  var session = after(["teach contrast still", "teach contrast even so", "teach connective also"])
+  for line in ["insert 1 but", "insert 1 but", "insert 1 but", "drop but"] {
+    _ = session.answer(line)
+  }
+
+  expect session.words()[..2].sorted() == ["even so", "still"]
+  expect session.words()[2] is "yet" | "all the same"
+}
