@@ -1,22 +1,25 @@
 // A model of someone who has only the printed page. It goes by the punctuation and by its own lists
-// of words, and calls none of the program's code.
+// of words, and calls none of the program's code. It also knows the phrases that the tests teach.
 
 const negatives: List<Text> = [
   "untrue", "lie", "not", "fool", "never", "nonsense", "myth", "doubt", "hardly", "unlikely",
+  "pigs", "fib", "amazed",
 ]
 
-const wavering: List<Text> = ["doubt", "hardly", "unlikely", "suspect", "dare", "seems", "feeling"]
+const wavering: List<Text> = [
+  "doubt", "hardly", "unlikely", "suspect", "dare", "seems", "feeling", "amazed", "rumor",
+]
 
 const openers: List<Text> = [
   "and", "besides", "what is more", "and another thing", "between you and me", "but", "yet",
-  "all the same",
+  "all the same", "and mind you", "also", "then again",
 ]
 
 const refusals: List<Text> = [
-  "i will not", "i refuse to", "i would rather not", "i see no reason to",
+  "i will not", "i refuse to", "i would rather not", "i see no reason to", "i won't", "i shan't",
 ]
 
-const pretenses: List<Text> = ["pretend", "make believe", "kid myself"]
+const pretenses: List<Text> = ["pretend", "make believe", "kid myself", "play along", "imagine"]
 
 pub fn bare(line: Str) -> Text { line.lower_ascii().trim_chars(ascii_set(" .,:?")) }
 
@@ -51,7 +54,7 @@ pub data Hearing { beliefs: Map<Text, Belief>, is_finished: Bool }
 pub fn hear(poem: [Text]) -> Hearing {
   var beliefs = Map<Text, Belief>(), sentence = List<Text>()
   for at, line in poem {
-    expect (line[0] is 'A'..='Z') == (sentence.is_empty() or line.starts_with("I "))
+    expect (line[0] is 'A'..='Z') == (sentence.is_empty() or line.first_bytes(2) is "I " | "I'")
     if is_statement(line) {
       expect line.ends_with(".")
       beliefs[bare(line)] = belief_after(sentence.map(lead => bare(lead)))

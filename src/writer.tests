@@ -4,35 +4,50 @@ import random
 import ./listener
 import ./phrases { Stock }
 import ./sessions { Reply, Session }
+import ./vocabulary { Lesson, Vocabulary, gaps_of, would_do_for }
 
 // There are few topics, so that steps often meet.
 type Topic = sings | bakes | snores | digs | waves | spies
 type Side = down | up | both | neither
-type Wording = statement(Topic) | phrase(Stock)
+type Link = stock(Stock) | mine(Lesson)
+type Wording = statement(Topic) | phrase(Link)
 
 // A number wraps around, so that it names a line of the poem or is just outside it.
 type Number = Int where 0 <= it <= 40
 
 type Step =
   | say(Side, Topic)
-  | insert(Number, Stock)
+  | insert(Number, Link)
   | delete(Number)
   | move(Number, Number)
   | swap(Number, Number)
   | reword(Number, Wording)
   | mend
   | again
+  | teach(Lesson)
+  | drop(Link)
   | undo
 
 // The lines are from the top, without capitals or punctuation.
-data Draft { lines: List<Text> = [], asked: Map<Text, Side> = Map() }
+data Draft {
+  lines: List<Text> = [],
+  asked: Map<Text, Side> = Map(),
+  book: Vocabulary = Vocabulary {},
+}
 
 fn Topic.words(self) -> Text { "she {@name}" }
+
+fn Link.words(self) -> Text {
+  match self {
+    :stock(stock) => stock.words.lower_ascii()
+    :mine(lesson) => lesson.words
+  }
+}
 
 fn Wording.words(self) -> Text {
   match self {
     :statement(topic) => topic.words()
-    :phrase(phrase) => phrase.words.lower_ascii()
+    :phrase(phrase) => phrase.words()
   }
 }
 
@@ -45,13 +60,15 @@ fn Draft.position(self, drawn: Number) -> Int? {
 fn Draft.typed(self, step: Step) -> Text {
   match step {
     :say(side, topic) => "{side.name} She {topic.name}."
-    :insert(line, phrase) => "insert {@number(line)} {phrase.words}"
+    :insert(line, phrase) => "insert {@number(line)} {phrase.words()}"
     :delete(line) => "delete {@number(line)}"
     :move(from, to) => "move {@number(from)} {@number(to)}"
     :swap(first, second) => "swap {@number(first)} {@number(second)}"
     :reword(line, wording) => "reword {@number(line)} {wording.words()}"
     :mend => "mend"
     :again => "again"
+    :teach(lesson) => "teach {lesson.kind.name} {lesson.words}{lesson.mark}"
+    :drop(phrase) => "drop {phrase.words()}"
     :undo => "undo"
   }
 }
@@ -62,7 +79,7 @@ fn Draft.edited(self, step: Step) -> Draft? {
   match step {
     :insert(line, phrase) => {
       if not (1 <= @number(line) <= lines.size + 1) { return none }
-      lines.insert(@number(line) - 1, phrase.words.lower_ascii())
+      lines.insert(@number(line) - 1, (try @book.find(phrase.words())).words)
     }
     :delete(line) => _ = asked.swap_remove(lines.remove(try @position(line)))
     :move(from, to) => {
@@ -73,6 +90,7 @@ fn Draft.edited(self, step: Step) -> Draft? {
     :reword(line, wording) => {
       at = try @position(line)
       if listener.is_statement(lines[at]) != (wording is :statement(_)) { return none }
+      if wording is :phrase(_) and @book.find(wording.words()) is none { return none }
       if asked.swap_remove(lines[at]) is some(side) {
         if asked.has(wording.words()) { return none }
         asked[wording.words()] = side
@@ -80,10 +98,46 @@ fn Draft.edited(self, step: Step) -> Draft? {
 
       lines[at] = wording.words()
     }
-    :say(_, _) | :mend | :again | :undo => panic("that isn't an edit by hand")
+    :say(_, _) | :mend | :again | :teach(_) | :drop(_) | :undo =>
+      panic("that isn't an edit by hand")
   }
 
-  Draft { lines, asked }
+  Draft { ..self, lines, asked }
+}
+
+// Checks the phrases that the partner chose in a step, and that it left the others alone.
+fn Draft.judge_choices(self, step: Step, before: Draft) {
+  if step is :drop(phrase) {
+    expect @lines.size == before.lines.size
+    kind = before.book.kind_of(phrase.words())
+    for at, line in @lines {
+      if before.lines[at] == phrase.words() {
+        expect @book.kind_of(line) == kind
+        @book.expect_preferred(line, [kind], @lines)
+      } else {
+        expect line == before.lines[at]
+      }
+    }
+  }
+
+  if step is not :say(_, _) | :mend | :again { return }
+
+  earlier = gaps_of(before.lines)
+  for ends, run in gaps_of(@lines) {
+    is_written = match step {
+      :say(_, topic) => not earlier.has(ends) or topic.words() == ends.0 or topic.words() == ends.1
+      :mend => earlier[ends] != run
+      else => true
+    }
+
+    if is_written {
+      for line in run {
+        @book.expect_preferred(line, would_do_for(@book.kind_of(line)), @lines)
+      }
+    } else {
+      expect earlier[ends] == run
+    }
+  }
 }
 
 fn lines_of(page: [Text]) -> List<Text> {
@@ -99,6 +153,7 @@ fn Draft.judge(self, page: [Text]) -> List<Text> {
   expect lines_of(page) == @lines
   expect listener.section(page, "Read upward").map(line => listener.bare(line)) == @lines.reversed()
   expect @lines.filter(line => listener.is_statement(line)).sorted() == @asked.keys().sorted()
+  expect @lines.all(line => listener.is_statement(line) or @book.find(line) is not none)
 
   var flags = List<Text>()
   for (way, speaker, side) in [("downward", "complainer", Side.down), ("upward", "admirer", :up)] {
@@ -158,11 +213,17 @@ fn Writer.expected(self, step: Step, page: [Text]) -> Draft? {
     :say(side, topic) => {
       var asked = @draft.asked
       asked[topic.words()] = side
-      Draft { lines: lines_of(page), asked }
+      Draft { ..@draft, lines: lines_of(page), asked }
     }
     :mend if @is_right => none
     :again if @draft.asked.is_empty() => none
     :mend | :again => Draft { ..@draft, lines: lines_of(page) }
+    :teach(lesson) => Draft { ..@draft, book: try @draft.book.taught(lesson) }
+    :drop(phrase) => Draft {
+      ..@draft,
+      lines: lines_of(page),
+      book: try @draft.book.dropped(phrase.words()),
+    }
     :undo => try @past.last()
     else => @draft.edited(step)
   }
@@ -172,11 +233,23 @@ fn Writer.expected(self, step: Step, page: [Text]) -> Draft? {
 fn reports_a_change(reply: Reply) -> Bool {
   [
     "Added", "We had that one", "Done", "Both readings hold", "Mended", "How about this", "Undone",
+    "Learned", "Dropped",
   ].any(remark => reply.lines[0].starts_with(remark))
 }
 
+// Until a lesson is taught, its words may be a fair statement, but not one that the listener knows.
+fn Draft.is_beyond_the_listener(self, step: Step) -> Bool {
+  step is :reword(line, :phrase(:mine(lesson)))
+    and @book.find(lesson.words) is none
+    and @position(line) is some(at)
+    and listener.is_statement(@lines[at])
+}
+
 fn Writer.try_step(edit self, step: Step) {
+  if @draft.is_beyond_the_listener(step) { return }
+
   before = @session
+  said_before = @session.answer("show").lines
   reply = @session.answer(@draft.typed(step))
   expect reports_a_change(reply) == (@session != before)
 
@@ -185,14 +258,20 @@ fn Writer.try_step(edit self, step: Step) {
   expect_numbered(shown.lines, clean_copy.lines)
   for heading in ["What the complainer", "What the admirer"] {
     expect listener.section(shown.lines, heading) == listener.section(clean_copy.lines, heading)
+    if step is :teach(_) | :drop(_) {
+      expect listener.section(shown.lines, heading) == listener.section(said_before, heading)
+    }
   }
 
   if @expected(step, clean_copy.lines) is some(next) {
     if step is :undo { _ = @past.pop() } else { @past.push(@draft) }
-    @draft = next
+    earlier = replace(edit @draft, next)
+    @draft.judge_choices(step, earlier)
     if step is :say(_, topic) {
       expect reply.lines[0].contains(" at line {@draft.number_of(topic.words())} (")
       expect reply.lines[0].ends_with("): {topic.words()}")
+    } else if step is :teach(_) | :drop(_) and @draft.lines == earlier.lines {
+      expect reply.lines.size == 1
     } else {
       expect_numbered(reply.lines, clean_copy.lines)
     }
@@ -201,6 +280,9 @@ fn Writer.try_step(edit self, step: Step) {
   } else {
     expect reply.lines.size == 1
   }
+
+  listed = @session.answer("phrases").lines.filter(line => line.starts_with("  "))
+  expect listed.map(line => line.lower_ascii()) == @draft.book.listing()
 
   flags = @draft.judge(clean_copy.lines)
   expect clean_copy.warnings.map(flag => flag.cut(':').0.lower_ascii()).sorted() == flags.sorted()
@@ -214,10 +296,14 @@ fn Writer.try_step(edit self, step: Step) {
 }
 
 // Each session ends by undoing all that it did, and then trying to undo once more.
+fn Writer.undo_everything(edit self) {
+  for _ in 0..=@past.size { @try_step(:undo) }
+}
+
 fn hold_session(steps: [Step]) {
   var writer = Writer {}
   for step in steps { writer.try_step(step) }
-  for _ in 0..=writer.past.size { writer.try_step(:undo) }
+  writer.undo_everything()
 }
 
 test "someone who only reads the page agrees with the partner" (
@@ -231,7 +317,7 @@ fn pick<T: Copy>(edit rng: random.Rng, choices: [T]) -> T { choices[rng.below(ch
 
 fn draw_step(edit rng: random.Rng) -> Step {
   (first, second) = (rng.below(41), rng.below(41))
-  (topic, phrase) = (pick(edit rng, Topic.all), pick(edit rng, Stock.all))
+  (topic, phrase) = (pick(edit rng, Topic.all), Link.stock(pick(edit rng, Stock.all)))
   match rng.below(12) {
     0 | 1 => :say(pick(edit rng, Side.all), topic)
     2 => :insert(first, phrase)
@@ -250,6 +336,28 @@ fn draw_step(edit rng: random.Rng) -> Step {
 test "that holds through a long session too" (seed: Int) {
   var rng = random.new(seed)
   hold_session(List.filled_by(60, _ => draw_step(edit rng)))
+}
+
+// A drop often names a phrase that the poem has, and statements are often said again.
+fn Writer.draw_own_step(self, edit rng: random.Rng) -> Step {
+  links = Stock.all.map(stock => Link.stock(stock)) + Lesson.all.map(lesson => Link.mine(lesson))
+  in_poem = links.filter(link => @draft.lines.has(link.words()))
+  lesson = pick(edit rng, Lesson.all)
+  match rng.below(12) {
+    0 | 1 => :teach(lesson)
+    2 | 3 if not in_poem.is_empty() => :drop(pick(edit rng, in_poem))
+    4 => :drop(pick(edit rng, links))
+    5 => :insert(rng.below(41), :mine(lesson))
+    6 => :reword(rng.below(41), :phrase(:mine(lesson)))
+    7 | 8 => :say(pick(edit rng, Side.all), pick(edit rng, Topic.all))
+    else => draw_step(edit rng)
+  }
+}
+
+test "and through one in which phrases are taught and dropped" (seed: Int) {
+  var rng = random.new(seed), writer = Writer {}
+  for _ in 0..80 { writer.try_step(writer.draw_own_step(edit rng)) }
+  writer.undo_everything()
 }
 
 test "an undo after a reword and another change keeps the new words" {
