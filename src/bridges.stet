@@ -11,6 +11,7 @@ pub type Palette { pub readonly book: read Phrasebook, uses: Map<Phrase, Int>, r
 
 pub fn Palette.new(poem: Poem, book: Phrasebook, seed: Int) -> Palette {
   from book
+  claim result.book == book
 
   var uses = Map<Phrase, Int>()
   for gap in poem.gaps {
@@ -41,6 +42,9 @@ fn Palette.find_lowest(edit self, scores: [Int]) -> Int {
 
 // Any taught phrase with one of these roles that the poem lacks.
 fn Palette.find_unused_taught(edit self, roles: [Role]) -> Phrase? {
+  claim identical(@book, old @book)
+  claim if result is some(phrase) { roles.has(phrase.role()) and @book.has(phrase) }
+
   unused = @book.entries.filter(entry => {
     entry.phrase is :taught(taught) and roles.has(taught.role) and @uses_of(entry.phrase) == 0
   })
@@ -49,6 +53,7 @@ fn Palette.find_unused_taught(edit self, roles: [Role]) -> Phrase? {
 }
 
 fn Palette.next_role(edit self, roles: [Role]) -> Role {
+  claim identical(@book, old @book)
   claim roles.has(result)
 
   if @find_unused_taught(roles) is some(phrase) { return phrase.role() }
@@ -64,7 +69,8 @@ fn Palette.least_used(edit self, role: Role) -> Phrase {
 }
 
 pub fn Palette.pick(edit self, role: Role) -> Phrase {
-  claim result.role() == role
+  claim identical(@book, old @book)
+  claim result.role() == role and @book.has(result)
 
   phrase = @find_unused_taught([role]) else @least_used(role)
   @uses.increment(phrase)
@@ -72,7 +78,10 @@ pub fn Palette.pick(edit self, role: Role) -> Phrase {
 }
 
 // Exchanges a stock phrase or a repeat for an unused taught phrase, if one has any of these roles.
-pub fn Palette.improve(edit self, phrase: Phrase, roles: [Role]) -> Phrase {
+fn Palette.improve(edit self, phrase: Phrase, roles: [Role]) -> Phrase {
+  claim identical(@book, old @book)
+  claim result == phrase or (roles.has(result.role()) and @book.has(result))
+
   uses = @uses_of(phrase)
   if phrase is :taught(_) and uses == 1 { return phrase }
 
@@ -82,9 +91,27 @@ pub fn Palette.improve(edit self, phrase: Phrase, roles: [Role]) -> Phrase {
   better
 }
 
+// Improves each phrase of a bridge, which has two at most.
+pub fn Palette.improve_bridge(edit self, run: [Phrase]) -> List<Phrase> {
+  claim identical(@book, old @book)
+  claim every phrase in result { run.has(phrase) or @book.has(phrase) }
+  claim every need: Need {
+    meets(result, need) == meets(run, need)
+      and meets(result.reversed(), need) == meets(run.reversed(), need)
+  }
+
+  match run {
+    [lone] => [@improve(lone, lone.role().equivalents())]
+    [first, second] => [@improve(first, [first.role()]), @improve(second, [second.role()])]
+    else => copy run
+  }
+}
+
 // Returns a gap's phrases from top to bottom.
 pub fn Palette.bridge(edit self, downward: Need, upward: Need) -> List<Phrase> {
+  claim identical(@book, old @book)
   claim meets(result, downward) and meets(result.reversed(), upward)
+  claim every phrase in result { @book.has(phrase) }
 
   match (downward, upward) {
     (:denial, :denial) => [@pick(@next_role(Role.denial.equivalents()))]

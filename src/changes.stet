@@ -1,7 +1,8 @@
 // Carries out the commands that change the poem or the phrasebook.
-import ./commands { Change, Objection }
+import ./commands { Change, Edit, Objection }
 import ./edits
 import ./flags { is_sound, serves }
+import ./paraphrases { say_the_same }
 import ./partner
 import ./phrasebooks { Phrasebook, key_of }
 import ./phrases { Taught }
@@ -18,8 +19,9 @@ pub spec fn is_said_once(before: [Statement], statement: Statement, after: [Stat
 }
 
 // What the partner promises about a change. An edit by hand is the writer's own affair.
-pub spec fn is_done(before: Poem, change: Change, after: Poem) -> Bool {
+pub spec fn is_done(before: Poem, book: Phrasebook, change: Change, after: Poem) -> Bool {
   match change {
+    :say(statement) if book.has_words(statement.words) => after == before
     :say(statement) => is_said_once(before.statements, statement, after.statements)
       and is_as_asked(after, statement)
       and (is_sound(after) or not is_sound(before))
@@ -30,9 +32,39 @@ pub spec fn is_done(before: Poem, change: Change, after: Poem) -> Bool {
       }
     :again if before.statements.is_empty() => after == before
     :again => is_sound(after) and is_permutation(after.statements, before.statements)
-    :by_hand(_) | :drop(_) => true
     :teach(_) => after == before
+    :drop(_) => say_the_same(before, after)
+    :by_hand(_) => true
   }
+}
+
+// What a change that isn't refused does to the phrasebook.
+pub spec fn is_filed(
+  poem: Poem,
+  book: Phrasebook,
+  change: Change,
+  new_poem: Poem,
+  new_book: Phrasebook,
+) -> Bool {
+  match change {
+    :teach(taught) => new_book.entries is [.., last]
+      and last.phrase == :taught(taught)
+      and new_book.entries == book.entries + [last]
+    :drop(typed) => book.find_typed(typed) is some(phrase)
+      and new_book.entries == book.entries.filter(entry => entry.phrase != phrase)
+      and partner.is_replaced(poem, phrase, new_book, new_poem)
+    else => new_book == book
+  }
+}
+
+// Neither a phrase nor a statement matches it.
+pub spec fn can_teach(poem: Poem, book: Phrasebook, taught: Taught) -> Bool {
+  not book.has_words(taught.words)
+    and every statement in poem.statements { key_of(statement.words) != key_of(taught.words) }
+}
+
+pub spec fn can_drop(book: Phrasebook, typed: Str) -> Bool {
+  book.find_typed(typed) is some(phrase) and book.has_another_like(phrase)
 }
 
 // Both readings get this statement right, even if the poem is broken elsewhere.
@@ -66,17 +98,21 @@ spec fn is_report(remark: [u8], number: Int, statement: Statement) -> Bool {
 pub fn apply(edit poem: Poem, edit book: Phrasebook, change: Change, seed: Int) -> Text {
   proved require has_no_repeats(poem.statements)
   claim has_no_repeats(poem.statements)
-  claim is_done(old poem, change, poem)
+  claim if (old poem).fits(old book) { poem.fits(book) }
+  claim is_done(old poem, old book, change, poem)
+  claim if succeeds { is_filed(old poem, old book, change, poem, book) }
   claim if change is :say(statement) {
-    if (old book).find(statement.words) is none {
-      succeeds and is_reported(result, statement, poem)
-    } else {
+    if (old book).has_words(statement.words) {
       fails
+    } else {
+      succeeds and is_reported(result, statement, poem)
     }
   }
 
   claim if change is :again { fails == (old poem).statements.is_empty() }
   claim if change is :mend { fails == is_sound(old poem) }
+  claim if change is :teach(taught) { succeeds == can_teach(old poem, old book, taught) }
+  claim if change is :drop(typed) { succeeds == can_drop(old book, typed) }
   claim if fails { poem == old poem and book == old book }
 
   match change {
@@ -85,7 +121,7 @@ pub fn apply(edit poem: Poem, edit book: Phrasebook, change: Change, seed: Int) 
       say(edit poem, statement, book, seed)
     }
     :by_hand(by_hand) => {
-      poem = Poem.of(edits.applied(poem.lines(), by_hand, book))
+      poem = edited(poem, by_hand, book)
       if flags.find(poem).is_empty() { "Both readings hold." } else { flagged }
     }
     :mend => {
@@ -112,7 +148,27 @@ pub fn applied(poem: Poem, book: Phrasebook, change: Change, seed: Int) -> (Poem
   (new_poem, new_book)
 }
 
+fn edited(poem: Poem, by_hand: Edit, book: Phrasebook) -> Poem {
+  claim if succeeds and has_no_repeats(poem.statements) { has_no_repeats(result.statements) }
+  claim if succeeds and poem.fits(book) { result.fits(book) }
+
+  lines = poem.lines()
+  prove if poem.fits(book) {
+    every line in lines { line.fits(book) }
+  }
+
+  Poem.of(edits.applied(lines, by_hand, book))
+}
+
 fn teach(poem: Poem, edit book: Phrasebook, taught: Taught) -> Text {
+  claim if poem.fits(old book) { poem.fits(book) }
+  claim succeeds == can_teach(poem, old book, taught)
+  claim if succeeds {
+    is_filed(poem, old book, :teach(taught), poem, book)
+  } else {
+    book == old book
+  }
+
   if book.find(taught.words) is some(known) {
     fail Objection { message: "I have that one already ({known.role().name})." }
   }
@@ -127,12 +183,22 @@ fn teach(poem: Poem, edit book: Phrasebook, taught: Taught) -> Text {
 }
 
 fn drop_phrase(edit poem: Poem, edit book: Phrasebook, typed: Str, seed: Int) -> Text {
+  claim if (old poem).fits(old book) { poem.fits(book) }
+  claim say_the_same(old poem, poem)
+  claim succeeds == can_drop(old book, typed)
+  claim if succeeds {
+    is_filed(old poem, old book, :drop(typed), poem, book)
+  } else {
+    poem == old poem and book == old book
+  }
+
   phrase = book.find_typed(typed) else fail Objection { message: "I don't have that phrase." }
   if not book.remove(phrase) {
     fail Objection { message: "That's my last {phrase.role().name}. Teach me another first." }
   }
 
   partner.replace_dropped(edit poem, phrase, book, seed)
+  proof paraphrases.same_roles_say_the_same(old poem, poem)
   "Dropped ({phrase.role().name}): {phrase.words()}"
 }
 
@@ -142,6 +208,7 @@ fn say(edit poem: Poem, statement: Statement, book: Phrasebook, seed: Int) -> Te
   claim if is_sound(old poem) { is_sound(poem) }
   claim is_said_once((old poem).statements, statement, poem.statements)
   claim is_as_asked(poem, statement)
+  claim if (old poem).fits(book) and not book.has_words(statement.words) { poem.fits(book) }
   claim is_reported(result, statement, poem)
   claim has_no_repeats(poem.statements)
 

@@ -66,6 +66,8 @@ pub fn parse_statement_words(typed: Str, book: Phrasebook) -> Text {
 
 // The words can only match a taught phrase, since no stock phrase is a plain statement.
 pub fn refuse_if_phrase(words: Str, book: Phrasebook) {
+  claim fails == book.has_words(words)
+
   if book.find(words) is not none { fail is_a_phrase() }
 }
 
@@ -74,6 +76,8 @@ fn is_a_phrase() -> Objection {
 }
 
 pub fn parse_phrase(typed: Str, book: Phrasebook) -> Phrase {
+  claim if succeeds { book.has(result) }
+
   book.find_typed(typed) else fail Objection {
     message: "I don't know what that would do to its neighbors. Type phrases for the ones I know.",
   }

@@ -12,6 +12,10 @@ pub fn applied(take lines: List<Line>, by_hand: Edit, book: Phrasebook) -> List<
     }
   }
 
+  claim if succeeds and (every line in old lines { line.fits(book) }) {
+    every line in result { line.fits(book) }
+  }
+
   match by_hand {
     :insert(number, typed) => {
       phrase = commands.parse_phrase(typed, book)

@@ -95,3 +95,24 @@ pub proof fn hedges_soften_and_denials_cancel(run: [Phrase]) {
 
   if run.size > 0 { hedges_soften_and_denials_cancel(run[..run.size - 1]) }
 }
+
+pub spec fn have_same_roles(one: [Phrase], other: [Phrase]) -> Bool {
+  one.size == other.size and every at, phrase in one { other[at].role() == phrase.role() }
+}
+
+// A taught phrase is understood just as a stock phrase of its role is, in both directions.
+pub proof fn only_roles_matter(one: [Phrase], other: [Phrase]) {
+  require have_same_roles(one, other)
+  claim progress_after(one) == progress_after(other)
+  claim progress_after(one.reversed()) == progress_after(other.reversed())
+
+  same_progress(one, other)
+  same_progress(one.reversed(), other.reversed())
+}
+
+proof fn same_progress(one: [Phrase], other: [Phrase]) {
+  require have_same_roles(one, other)
+  claim progress_after(one) == progress_after(other)
+
+  if one.size > 0 { same_progress(one[..one.size - 1], other[..other.size - 1]) }
+}

@@ -1,6 +1,6 @@
 // Says in plain words what each speaker has ended up asserting.
 import ./flags { is_sound }
-import ./grammar { Stance, progress_after }
+import ./grammar { Stance, have_same_roles, progress_after }
 import ./poems { Poem }
 import ./statements { Direction }
 import ./verses
@@ -35,6 +35,30 @@ pub spec fn is_true_to(sentences: [[u8]], poem: Poem, direction: Direction) -> B
     sentences,
     range_list(0, poem.statements.size).map(at => true_sentence(poem, at, direction)),
   )
+}
+
+// Both speakers take the same stance toward each statement, and the poems are equally sound.
+pub spec fn say_the_same(one: Poem, other: Poem) -> Bool {
+  one.statements == other.statements
+    and is_sound(one) == is_sound(other)
+    and every at in 0..one.statements.size {
+      stance_toward(one, at, :downward) == stance_toward(other, at, :downward)
+        and stance_toward(one, at, :upward) == stance_toward(other, at, :upward)
+    }
+}
+
+// It makes no difference which phrase of a role a line has, or whether that's stock or taught.
+pub proof fn same_roles_say_the_same(one: Poem, other: Poem) {
+  require one.statements == other.statements
+  require every gap, run in one.gaps { have_same_roles(run, other.gaps[gap]) }
+  claim say_the_same(one, other)
+
+  prove every gap in 0..one.gaps.size {
+    progress_after(one.gaps[gap]) == progress_after(other.gaps[gap])
+      and progress_after(one.gaps[gap].reversed()) == progress_after(other.gaps[gap].reversed())
+  } by {
+    grammar.only_roles_matter(one.gaps[gap], other.gaps[gap])
+  }
 }
 
 // A speaker's stance toward each statement, from the top of the poem. It comes from the phrases,

@@ -12,6 +12,8 @@ fn rewrite_gap(edit poem: Poem, gap: Size, edit palette: Palette) {
   require gap < poem.gaps.size
   claim poem.statements == old poem.statements
   claim serves(poem, gap)
+  claim identical(palette.book, old palette.book)
+  claim every phrase in poem.gaps[gap] { palette.book.has(phrase) }
   claim every other in 0..poem.gaps.size {
     if other != gap { poem.gaps[other] == (old poem).gaps[other] }
   }
@@ -24,27 +26,35 @@ fn rewrite_gap(edit poem: Poem, gap: Size, edit palette: Palette) {
 // change ends by offering those to the gaps that it wrote.
 pub fn prefer_taught(edit poem: Poem, written: [Int], book: Phrasebook, seed: Int) {
   require every gap in written { 0 <= gap < poem.gaps.size }
+  claim poem.statements == old poem.statements
+  claim if (old poem).has_phrases_from(book) { poem.has_phrases_from(book) }
+  claim if is_sound(old poem) { is_sound(poem) }
+  claim every gap in 0..poem.gaps.size {
+    serves(poem, gap) == serves(old poem, gap)
+      and (written.has(gap) or poem.gaps[gap] == (old poem).gaps[gap])
+  }
 
   if not book.has_taught() { return }
 
   var palette = Palette(poem, book, seed)
   for gap in written {
-    run: List<Phrase> = match poem.gaps[gap] {
-      [lone] => [palette.improve(lone, lone.role().equivalents())]
-      [first, second] => [
-        palette.improve(first, [first.role()]),
-        palette.improve(second, [second.role()]),
-      ]
-      else => continue
+    invariant poem.statements == old poem.statements and identical(palette.book, book)
+    invariant every other in 0..poem.gaps.size {
+      serves(poem, other) == serves(old poem, other)
+        and (written.has(other) or poem.gaps[other] == (old poem).gaps[other])
     }
 
-    poem.set_gap(gap, run)
+    poem.set_gap(gap, palette.improve_bridge(poem.gaps[gap]))
   }
+
+  proof flags.sound_if_every_gap_serves(old poem)
+  proof flags.sound_if_every_gap_serves(poem)
 }
 
 // Rewrites the gaps that are flagged.
 pub fn mend(edit poem: Poem, book: Phrasebook, seed: Int) {
   claim is_sound(poem)
+  claim if (old poem).has_phrases_from(book) { poem.has_phrases_from(book) }
 
   // The writer's statements, their order and the phrases that work are all left alone.
   claim poem.statements == old poem.statements
@@ -54,6 +64,13 @@ pub fn mend(edit poem: Poem, book: Phrasebook, seed: Int) {
 
   var palette = Palette(poem, book, seed), written = List<Int>()
   for gap in 0..poem.gaps.size {
+    invariant poem.statements == old poem.statements
+    invariant every done in written { 0 <= done < gap and not serves(old poem, done) }
+    invariant every done in 0..gap { serves(poem, done) }
+    invariant every other in 0..poem.gaps.size {
+      written.has(other) or poem.gaps[other] == (old poem).gaps[other]
+    }
+
     if not flags.at_gap(poem, gap).is_empty() {
       rewrite_gap(edit poem, gap, edit palette)
       written.push(gap)
@@ -95,6 +112,7 @@ fn best_gap(poem: Poem, statement: Statement) -> Size {
 // Works a statement in, and returns its position among the statements.
 pub fn add(edit poem: Poem, statement: Statement, book: Phrasebook, seed: Int) -> Size {
   claim if is_sound(old poem) { is_sound(poem) }
+  claim if (old poem).has_phrases_from(book) { poem.has_phrases_from(book) }
   claim result <= (old poem).statements.size
   claim serves(poem, result) and serves(poem, result + 1)
   claim poem.statements
@@ -112,6 +130,7 @@ pub fn add(edit poem: Poem, statement: Statement, book: Phrasebook, seed: Int) -
 pub fn withdraw(edit poem: Poem, at: Size, book: Phrasebook, seed: Int) {
   require at < poem.statements.size
   claim if is_sound(old poem) { is_sound(poem) }
+  claim if (old poem).has_phrases_from(book) { poem.has_phrases_from(book) }
   claim poem.statements == (old poem).statements[..at] + (old poem).statements[at + 1..]
 
   var palette = Palette(poem, book, seed)
@@ -121,13 +140,14 @@ pub fn withdraw(edit poem: Poem, at: Size, book: Phrasebook, seed: Int) {
 
 // Writes a new poem from the statements, in any order.
 pub fn compose(statements: [Statement], book: Phrasebook, seed: Int) -> Poem {
-  claim is_sound(result)
+  claim is_sound(result) and result.has_phrases_from(book)
   claim is_permutation(result.statements, statements)
 
   var rng = random.new(seed), shuffled = copy statements, poem = Poem.empty()
   rng.shuffle(edit shuffled)
   for at, statement in shuffled {
     invariant is_sound(poem) and is_permutation(poem.statements, shuffled[..at])
+    invariant poem.has_phrases_from(book)
 
     _ = add(edit poem, statement, book, rng.below(Int.max_value()))
   }
@@ -136,15 +156,47 @@ pub fn compose(statements: [Statement], book: Phrasebook, seed: Int) -> Poem {
   poem
 }
 
+// Each line that had the phrase has one of the same role from the phrasebook, and no other changes.
+pub spec fn is_replaced(before: Poem, dropped: Phrase, book: Phrasebook, after: Poem) -> Bool {
+  after.statements == before.statements
+    and every gap, run in before.gaps { is_replaced_in(run, dropped, book, after.gaps[gap]) }
+}
+
+spec fn is_replaced_in(
+  before: [Phrase],
+  dropped: Phrase,
+  book: Phrasebook,
+  after: [Phrase],
+) -> Bool {
+  after.size == before.size and every at, phrase in before {
+    if phrase == dropped {
+      after[at].role() == dropped.role() and book.has(after[at])
+    } else {
+      after[at] == phrase
+    }
+  }
+}
+
 // Gives each line that has a dropped phrase another of the same role.
 pub fn replace_dropped(edit poem: Poem, dropped: Phrase, book: Phrasebook, seed: Int) {
+  claim is_replaced(old poem, dropped, book, poem)
+
   var palette = Palette(poem, book, seed)
   for gap in 0..poem.gaps.size {
-    var run = copy poem.gaps[gap]
-    for at in 0..run.size {
-      if run[at] == dropped { run[at] = palette.pick(dropped.role()) }
+    invariant poem.statements == old poem.statements and identical(palette.book, book)
+    invariant every done in 0..gap {
+      is_replaced_in((old poem).gaps[done], dropped, book, poem.gaps[done])
     }
 
-    poem.set_gap(gap, run)
+    invariant every later in gap..poem.gaps.size { poem.gaps[later] == (old poem).gaps[later] }
+
+    poem.set_gap(gap, replaced_in(poem.gaps[gap], dropped, edit palette))
   }
+}
+
+fn replaced_in(run: [Phrase], dropped: Phrase, edit palette: Palette) -> List<Phrase> {
+  claim identical(palette.book, old palette.book)
+  claim is_replaced_in(run, dropped, palette.book, result)
+
+  run.map(phrase => if phrase == dropped { palette.pick(dropped.role()) } else { phrase })
 }

@@ -1,5 +1,6 @@
 // A poem is stored once, and read in two directions.
 import ./grammar { Stance, follow }
+import ./phrasebooks { Phrasebook }
 import ./phrases { Phrase }
 import ./statements { Direction, Statement, is_same, times_said }
 
@@ -19,6 +20,14 @@ pub spec fn times_written(lines: [Line], statement: Statement) -> Int {
   lines.count(line => line is :statement(other) and is_same(other, statement))
 }
 
+// A phrase has to be in the phrasebook, and a statement mustn't be.
+pub spec fn Line.fits(self, book: Phrasebook) -> Bool {
+  match self {
+    :statement(statement) => not book.has_words(statement.words)
+    :phrase(phrase) => book.has(phrase)
+  }
+}
+
 // A gap holds the phrases between two statements, or at an end. Gap n is just above statement n.
 pub type Poem {
   pub readonly statements: List<Statement> = [],
@@ -26,11 +35,27 @@ pub type Poem {
 }
   claim @gaps.size == @statements.size + 1
 
+pub spec fn Poem.has_phrases_from(self, book: Phrasebook) -> Bool {
+  every gap in @gaps {
+    every phrase in gap { book.has(phrase) }
+  }
+}
+
+// Every phrase in the poem is in the phrasebook, and no statement is.
+pub spec fn Poem.fits(self, book: Phrasebook) -> Bool {
+  @has_phrases_from(book) and every statement in @statements { not book.has_words(statement.words) }
+}
+
 pub fn Poem.empty() -> Poem { Poem {} }
 
 pub fn Poem.of(lines: [Line]) -> Poem {
   claim every said: Statement {
     times_said(result.statements, said) == times_written(lines, said)
+  }
+
+  claim every statement in result.statements { lines.has(:statement(statement)) }
+  claim every gap in result.gaps {
+    every phrase in gap { lines.has(:phrase(phrase)) }
   }
 
   var statements = List<Statement>(), gaps = List<List<Phrase>>(), gap = List<Phrase>()
@@ -60,6 +85,12 @@ pub spec fn Poem.layout(self) -> [Line] { range_list(0, @gaps.size).flat_map(gap
 pub fn Poem.lines(self) -> List<Line> {
   claim result == @layout()
   claim every said: Statement { times_written(result, said) == times_said(@statements, said) }
+  claim every line in result {
+    match line {
+      :statement(statement) => @statements.has(statement)
+      :phrase(phrase) => @gaps.any(gap => gap.has(phrase))
+    }
+  }
 
   var lines = List<Line>()
   for at, gap in @gaps {

@@ -16,11 +16,12 @@ pub type Session {
   changes: List<Change> = [],
 }
   claim has_no_repeats(@poem.statements)
+  claim @poem.fits(@book)
   claim made_by(@changes) == (@poem, @book)
 
 // What these changes make from nothing, or none if one of them is refused.
 spec fn made_by(history: [Change]) -> (Poem, Phrasebook)? {
-  last = history.last() else return (Poem.empty(), Phrasebook.stock())
+  last = history.last() else return blank()
   (poem, book) = try made_by(history[..history.size - 1])
   if has_no_repeats(poem.statements) {
     changes.applied(poem, book, last, history.size - 1)
@@ -28,6 +29,9 @@ spec fn made_by(history: [Change]) -> (Poem, Phrasebook)? {
     none
   }
 }
+
+// It's optional so that a claim needn't show that building the phrasebook returns.
+fn blank() -> (Poem, Phrasebook)? { (Poem.empty(), Phrasebook.stock()) }
 
 pub data Reply { lines: List<Text> = [], warnings: List<Text> = [], is_last: Bool = false }
 
@@ -42,8 +46,10 @@ fn command_in(typed: [u8], book: Phrasebook) -> Command? {
 // What a command does to a session.
 spec fn is_obeyed(before: Session, command: Command, after: Session) -> Bool {
   match command {
-    :change(change) => changes.is_done(before.poem, change, after.poem)
-      and (after == before or after.changes == before.changes + [change])
+    :change(change) => changes.is_done(before.poem, before.book, change, after.poem)
+      and (after == before
+        or (after.changes == before.changes + [change]
+          and changes.is_filed(before.poem, before.book, change, after.poem, after.book)))
     :undo => after.changes == before.changes[..max(before.changes.size - 1, 0)]
     :show | :phrases | :help | :quit => after == before
   }
@@ -62,12 +68,13 @@ pub proof fn undo_takes_back_a_change(
 }
 
 // What a command that's obeyed shows of the poem, unless that's blank.
-spec fn is_shown(lines: [Text], command: Command, poem: Poem) -> Bool {
+spec fn is_shown(lines: [Text], command: Command, before: Poem, poem: Poem) -> Bool {
   poem.layout().is_empty() or match command {
     :show => pages.shows_everything(lines, poem, :numbered)
     :quit => pages.shows_everything(lines, poem, :clean)
     :change(:say(statement)) => lines is [remark] and changes.is_reported(remark, statement, poem)
-    :change(:teach(_) | :drop(_)) | :phrases | :help => true
+    :change(:drop(_)) => poem == before or has_draft(lines, poem)
+    :change(:teach(_)) | :phrases | :help => true
     :change(_) | :undo => has_draft(lines, poem)
   }
 }
@@ -77,13 +84,15 @@ spec fn has_draft(lines: [Text], poem: Poem) -> Bool {
 }
 
 // The partner only refuses to write when it has nothing to work on, or is given a phrase as a
-// statement.
+// statement. A teach or a drop is only refused if it would spoil the phrasebook.
 spec fn must_obey(poem: Poem, book: Phrasebook, command: Command) -> Bool {
   match command {
-    :change(:say(statement)) => book.find(statement.words) is none
+    :change(:say(statement)) => not book.has_words(statement.words)
     :change(:mend) => not is_sound(poem)
     :change(:again) => not poem.statements.is_empty()
-    :change(:by_hand(_) | :teach(_) | :drop(_)) | :undo => false
+    :change(:teach(taught)) => changes.can_teach(poem, book, taught)
+    :change(:drop(typed)) => changes.can_drop(book, typed)
+    :change(:by_hand(_)) | :undo => false
     else => true
   }
 }
@@ -100,7 +109,7 @@ pub fn Session.answer(edit self, typed: [u8]) -> Reply {
 
   claim if command_in(typed, old @book) returns some(command) {
     if must_obey(old @poem, old @book, command) or self != old self {
-      is_shown(result.lines, command, @poem)
+      is_shown(result.lines, command, old @poem, @poem)
     }
   }
 
@@ -118,7 +127,7 @@ pub fn Session.answer(edit self, typed: [u8]) -> Reply {
 pub fn Session.obey(edit self, command: Command) -> Reply {
   claim is_obeyed(old self, command, self)
   claim if must_obey(old @poem, old @book, command) { succeeds }
-  claim if succeeds { is_shown(result.lines, command, @poem) }
+  claim if succeeds { is_shown(result.lines, command, old @poem, @poem) }
   claim if fails { self == old self }
   claim if command is :undo { fails == (old @changes).is_empty() }
   claim if succeeds and command is :change(change) { @changes == old @changes + [change] }
@@ -144,7 +153,7 @@ fn Session.is_blank(self) -> Bool { @poem.lines().is_empty() }
 
 fn Session.make(edit self, change: Change) -> List<Text> {
   claim is_obeyed(old self, :change(change), self)
-  claim if succeeds { is_shown(result, :change(change), @poem) }
+  claim if succeeds { is_shown(result, :change(change), old @poem, @poem) }
   claim if fails { self == old self }
 
   needs_draft = @needs_draft(change)
@@ -165,7 +174,7 @@ fn Session.needs_draft(self, change: Change) -> Bool {
 fn Session.undo(edit self) -> List<Text> {
   claim is_obeyed(old self, :undo, self)
   claim fails == (old @changes).is_empty()
-  claim if succeeds { is_shown(result, :undo, @poem) }
+  claim if succeeds { is_shown(result, :undo, old @poem, @poem) }
   claim if fails { self == old self }
 
   if @changes.pop() is none { fail Objection { message: "There's nothing to undo." } }
@@ -173,6 +182,7 @@ fn Session.undo(edit self) -> List<Text> {
   (@poem, @book) = (Poem.empty(), Phrasebook.stock())
   for seed, change in @changes {
     invariant made_by(@changes[..seed]) == (@poem, @book) and has_no_repeats(@poem.statements)
+    invariant @poem.fits(@book)
 
     _ = changes.apply(edit @poem, edit @book, change, seed) catch _ {
       panic("each change has worked before")
