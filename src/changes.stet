@@ -152,12 +152,7 @@ fn edited(poem: Poem, by_hand: Edit, book: Phrasebook) -> Poem {
   claim if succeeds and has_no_repeats(poem.statements) { has_no_repeats(result.statements) }
   claim if succeeds and poem.fits(book) { result.fits(book) }
 
-  lines = poem.lines()
-  prove if poem.fits(book) {
-    every line in lines { line.fits(book) }
-  }
-
-  Poem.of(edits.applied(lines, by_hand, book))
+  Poem.of(edits.applied(poem.lines(), by_hand, book))
 }
 
 fn teach(poem: Poem, edit book: Phrasebook, taught: Taught) -> Text {

@@ -106,7 +106,7 @@ pub proof fn only_roles_matter(one: [Phrase], other: [Phrase]) {
   claim progress_after(one) == progress_after(other)
   claim progress_after(one.reversed()) == progress_after(other.reversed())
 
-  same_progress(one, other)
+  same_progress(one, other)  // The same induction serves both directions.
   same_progress(one.reversed(), other.reversed())
 }
 

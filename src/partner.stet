@@ -38,7 +38,6 @@ pub fn prefer_taught(edit poem: Poem, written: [Int], book: Phrasebook, seed: In
 
   var palette = Palette(poem, book, seed)
   for gap in written {
-    invariant poem.statements == old poem.statements and identical(palette.book, book)
     invariant every other in 0..poem.gaps.size {
       serves(poem, other) == serves(old poem, other)
         and (written.has(other) or poem.gaps[other] == (old poem).gaps[other])
@@ -64,7 +63,6 @@ pub fn mend(edit poem: Poem, book: Phrasebook, seed: Int) {
 
   var palette = Palette(poem, book, seed), written = List<Int>()
   for gap in 0..poem.gaps.size {
-    invariant poem.statements == old poem.statements
     invariant every done in written { 0 <= done < gap and not serves(old poem, done) }
     invariant every done in 0..gap { serves(poem, done) }
     invariant every other in 0..poem.gaps.size {
@@ -78,7 +76,6 @@ pub fn mend(edit poem: Poem, book: Phrasebook, seed: Int) {
   }
 
   prefer_taught(edit poem, written, book, seed)
-  proof flags.sound_if_every_gap_serves(poem)
 }
 
 // A gap needs a hinge if it has to deny in just one direction.
@@ -147,7 +144,6 @@ pub fn compose(statements: [Statement], book: Phrasebook, seed: Int) -> Poem {
   rng.shuffle(edit shuffled)
   for at, statement in shuffled {
     invariant is_sound(poem) and is_permutation(poem.statements, shuffled[..at])
-    invariant poem.has_phrases_from(book)
 
     _ = add(edit poem, statement, book, rng.below(Int.max_value()))
   }
@@ -183,7 +179,7 @@ pub fn replace_dropped(edit poem: Poem, dropped: Phrase, book: Phrasebook, seed:
 
   var palette = Palette(poem, book, seed)
   for gap in 0..poem.gaps.size {
-    invariant poem.statements == old poem.statements and identical(palette.book, book)
+    // The gaps above this one are done, and the rest are untouched.
     invariant every done in 0..gap {
       is_replaced_in((old poem).gaps[done], dropped, book, poem.gaps[done])
     }

@@ -39,7 +39,7 @@ pub fn Phrasebook.stock() -> Phrasebook {
   entries = Stock.all.map(stock => Entry.of(:stock(stock)))
   prove every stock: Stock { entries[Int(stock)].phrase == :stock(stock) }
   prove every stock: Stock { has_role(entries, stock.role) }
-  prove every role in Role.all { has_role(entries, role) } by { cases role }
+  prove every role in Role.all { has_role(entries, role) }
   Phrasebook { entries }
 }
 

@@ -94,6 +94,7 @@ pub fn Poem.lines(self) -> List<Line> {
 
   var lines = List<Line>()
   for at, gap in @gaps {
+    // The lines so far are the passages above this gap.
     invariant lines == range_list(0, at).flat_map(done => @passage(done))
     invariant every said: Statement {
       times_written(lines, said) == times_said(@statements[..min(at, @statements.size)], said)
