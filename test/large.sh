@@ -27,3 +27,17 @@ long() {
 { long down " she's loud"; long up " she’s loud"; } | "$PROGRAM" > out
 long "We had that one. It's now at line 3 (denied downward, affirmed upward):" " she’s loud" > reply
 sed -n 5p out | cmp - reply
+
+# Nor has the phrasebook a limit. Here the writer has more denials than the poem has room for.
+awk 'BEGIN {
+  for (n = 0; n < 3000; n++) print "teach denial no way number", n
+  for (n = 0; n < 3000; n++) print (n % 2 ? "up" : "down"), "she has cat number", n
+  print "again\nteach doubt as if\ndrop no way number 7\ndrop no way number 8\nundo"
+}' | "$PROGRAM" > out
+
+# The clean copy has a denial below each of its 1,500 complaints, each a different taught one.
+test "$(grep -E '^  (No way number|As if)' out | sort -u | wc -l)" = 1500
+
+{ long "teach denial" " I won't"; long drop " I WON’T"; } | "$PROGRAM" > out
+long "Dropped (denial):" " I won't" > reply
+sed -n 5p out | cmp - reply
