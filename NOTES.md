@@ -25,8 +25,8 @@
 - The phrasebook has the stock phrases and those that I've taught, less any that I've dropped. An
   edit can't add other words, except as a statement.
 - Phrases are matched ignoring capitals and punctuation. A hyphen or an apostrophe inside a word
-  counts, and ' ‘ ’ are one there. Mine are also found however their accents are typed, and whatever
-  invisible characters are pasted with them.
+  counts, and ' ‘ ’ are one there. Mine are also found however their accents are typed, and
+  whatever invisible characters are pasted with them.
 - A taught phrase is tidied as a statement is, and also loses any final question marks. If its last
   character was a comma or a colon, that's its mark, which follows it in the middle of a sentence.
 - `teach` is refused for just these reasons, in this order: there's no such kind or no words, it has
@@ -34,15 +34,15 @@
   in the poem. The last names the first such line.
 - A statement or a rewording that matches a phrase of mine is refused. The other rules for
   statements go by the stock phrases alone, even those that I've dropped.
-- `drop` gives each line that had the phrase another of the same kind, an unused one of mine if there
-  is one, and changes no other line. It prints the poems only if a line changed. It's refused for a
-  phrase that isn't in the phrasebook, and for the last of a kind.
+- `drop` gives each line that had the phrase another of the same kind, an unused one of mine if
+  there is one, and changes no other line. It prints the poems only if a line changed. It's refused
+  for a phrase that isn't in the phrasebook, and for the last of a kind.
 - In the lines that it writes for a statement, `mend` or `again`, the partner puts no stock phrase,
   and repeats none of mine, where one of mine that the resulting poem lacks would do. A denial and a
   doubt do for each other, and so do a connective, an assurance and a hedge.
 - `undo` takes back a `teach` or a `drop` as one change, in the phrasebook and in the poem.
-- `phrases` lists mine after the stock ones of their kind, in the order taught, with no mark and with
-  "(yours)". Its heading explains a hinge by "I will not / pretend", even if I've dropped those.
+- `phrases` lists mine after the stock ones of their kind, in the order taught, with no mark and
+  with "(yours)". Its heading explains a hinge by "I will not / pretend", even if those are dropped.
 - An edit that breaks the poem is made and flagged, and never refused for that, since some changes
   take two edits. The flag stays until the poem is right again.
 - A hedged statement ("I suspect") counts as affirmed, and a doubted one ("I doubt that") as denied.

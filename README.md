@@ -35,6 +35,8 @@ It prints these two poems, one after the other:
 | `insert N PHRASE`, `delete N`, `move N M`, `swap N M`, `reword N WORDS` | edit by hand |
 | `mend` | have the partner repair whatever is flagged |
 | `again` | have it start over from the same statements |
+| `teach KIND PHRASE` | give it a phrase of your own |
+| `drop PHRASE` | take a phrase out of the phrasebook, and out of the poem |
 | `undo` | take back the last change |
 | `phrases`, `help` | list the phrases that it knows, or the commands |
 | `quit`, or the end of the input | print a clean copy, and stop |
@@ -56,6 +58,23 @@ A denial between a complaint and some praise serves them both. A statement with 
 gets a *hinge*, which denies in only one direction: "I will not / pretend / she is kind" one way,
 and "Pretend? / I will not." the other.
 
+### Your own phrases
+KIND is denial, doubt, hedge, assurance, connective, contrast, refusal or pretense, and `phrases`
+shows what each does. End a phrase with a comma or a colon to have that printed after it:
+
+    teach denial pigs will fly before I say
+    teach connective and mind you,
+    drop kid myself
+
+You can then `insert` your phrase or `reword` to it, and the partner uses yours before its own.
+Teaching leaves the poem as it is, so type `again` to have it rewritten with them. `drop` takes any
+phrase but the last of its kind, and each line that had it gets another of that kind.
+
+The partner can't know what your phrase means, so it trusts the kind. If you teach "I swear" as a
+denial, it's used and paraphrased as a denial, and nothing is flagged. Nor does it look for your
+phrases inside a statement: "and mind you" is then refused, but "she sings, and mind you" is taken.
+
+### Ending
 Nothing is saved. It exits with 1 if the poem is still flagged at the end, and with 2 if it's given
 an argument or can't read its input.
 
@@ -67,38 +86,52 @@ end of a sentence. They don't look inside a statement, and take each one to be a
 
 - The two printed poems have the same lines in opposite order, apart from one capital and a final
   mark on each. That holds in the clean copy and in the draft, where each line has its own number.
-  They're the poem as it stands, after `show`, `quit`, an edit, `mend`, `again` or `undo`.
+  They're the poem as it stands, after `show`, `quit`, an edit, `mend`, `again`, `undo` or a `drop`
+  that changes a line.
 - Adding a statement keeps a sound poem sound. Even in a broken poem, the new statement is right in
   both readings. `mend` makes any poem sound, and so does `again` if there's a statement.
 - The reply to a statement that's taken gives its line number and its sides, and ends with exactly
   the words that the poem has at that line.
-- In a sound poem, the last line of a reading is never one of the partner's connectives, denials or
-  hedges.
+- In a sound poem, the last line of a reading is never one of the connectives, denials or hedges in
+  the phrasebook.
 - Adding, `mend` and `again` lose no statement and make none up, except that a statement that's
   said again replaces itself. Adding and `mend` keep the others in order, and `mend` keeps every run
-  of phrases that works. None of them is refused, except a `mend` of a sound poem and an `again`
-  with no statements.
+  of phrases that works. None of them is refused, except a statement that's in the phrasebook, a
+  `mend` of a sound poem and an `again` with no statements.
 - No statement is ever in the poem twice, whatever its capitals and whether its apostrophes (' ‘ ’)
   and quotation marks (" “ ”) are straight or curly, even after an edit or an `undo`. One that's
   said again takes the latest typing. Any other difference in punctuation or spelling makes two
   statements, as in "cat's" and "cats'", "we're" and "were", or "Weiß" and "WEISS".
+- A phrase of yours affirms, denies, hedges and dangles just as a stock phrase of its kind does, in
+  both readings.
+- `teach` adds one phrase and leaves the poem alone. Once read, it's refused just if a phrase or a
+  statement matches. `drop` removes one phrase, gives each line that had it another of its kind, and
+  changes no other line. It's refused just if the phrase isn't found or is the last of its kind.
+  Neither changes what a speaker has said, or whether the poem is sound, even if it's broken.
+- Every phrase in the poem is in the phrasebook, and no statement matches one that is, even after
+  an edit or an `undo`. The phrasebook always has a phrase of each kind.
 - The reply to every command that's obeyed has a flag if, and only if, the poem isn't sound. A line
   that's refused changes nothing.
 - Each paraphrase has one sentence for each statement, and no others. It says whether the speaker is
   sure, suspects, doubts, denies or makes no sense, going by the phrases alone, even in a broken
   poem. A speaker who makes sense is tentative just if there's a hedge or a doubt.
-- `undo` puts back the poem from before the last change, and so on back to the start.
+- `undo` puts back the poem and the phrasebook from before the last change, and so on back to the
+  start.
 - Every reply is printed whole, with its flags.
 
 The proofs are about calls that return, so they don't rule out a crash or running out of memory.
 `undo` replays the earlier changes, and checks at run time that each one works again.
 
 ## What's only tested
-- That the grammar, and the role that the phrasebook gives each phrase, match the English. A
-  separate model of a listener, who sees only the printed text, judges every phrase, every pair of
-  phrases, and random sessions that use every kind of change.
+- That the grammar, and the role of each stock phrase, match the English. A
+  separate model of a listener, who sees only the printed text, judges every stock phrase, every
+  pair of them, and random sessions that use every kind of change.
 - Reading commands and statements, which includes who believes a statement, and storing it the same
   way however its accents are typed, and whatever invisible characters are pasted with it.
+- Reading and tidying a phrase, and which words match it: capitals and the punctuation around words
+  are ignored, and straight and curly apostrophes are one. The proofs take that matching as given.
+- That the partner prefers your unused phrases, in writing and after a `drop`, and adds no contrast.
+  A model of the phrasebook judges that, and the list from `phrases`, in random sessions.
 - That a statement is one sentence, isn't a question, and doesn't begin or end with a connective.
 - That an edit by hand does just what it says, and which edits are refused.
 - Which capital and mark a line gets, the order of a paraphrase's sentences, the wording and line
