@@ -1,7 +1,7 @@
 // Finds where a poem doesn't do what the writer asked.
-import ./grammar { follow, progress_after }
+import ./grammar { Progress, follow, progress_after }
 import ./phrases { Phrase }
-import ./poems { Poem }
+import ./poems { Line, Poem }
 import ./statements { Direction }
 
 pub type Problem =
@@ -105,4 +105,66 @@ pub proof fn sound_poems_never_dangle(poem: Poem) {
   }
 
   claim poem.gaps[0].size != 1 and poem.gaps[poem.statements.size].size != 1
+}
+
+// Where a speaker is after some lines. It stays tangled once any of them has made no sense.
+pub spec fn progress_through(lines: [Line]) -> Progress {
+  last = lines.last() else return :between_sentences
+  before = progress_through(lines[..lines.size - 1])
+  match last {
+    :statement(_) => if before.stance() is none { :tangled } else { :between_sentences }
+    :phrase(phrase) => before.after(phrase.role())
+  }
+}
+
+// So in a sound poem, every question is answered.
+pub proof fn sound_poems_make_sense(poem: Poem) {
+  require is_sound(poem)
+  claim progress_through(poem.layout()) is :between_sentences
+  claim progress_through(poem.layout().reversed()) is :between_sentences
+
+  sense_downward(poem, poem.gaps.size)
+  sense_upward(poem, 0)
+}
+
+// The passages above a gap end at the end of a sentence.
+proof fn sense_downward(poem: Poem, gap: Int) {
+  require is_sound(poem), 0 <= gap <= poem.gaps.size
+  claim progress_through(range_list(0, gap).flat_map(at => poem.passage(at))) is :between_sentences
+
+  if gap > 0 {
+    sense_downward(poem, gap - 1)
+    run_starts_afresh(range_list(0, gap - 1).flat_map(at => poem.passage(at)), poem.gaps[gap - 1])
+  }
+}
+
+// Read upward as far as a gap's top, only that gap's phrases are still in play.
+proof fn sense_upward(poem: Poem, gap: Int) {
+  require is_sound(poem), 0 <= gap < poem.gaps.size
+  claim progress_through(
+    range_list(gap, poem.gaps.size).flat_map(at => poem.passage(at)).reversed()
+  ) == progress_after(poem.gaps[gap].reversed())
+
+  spec below = range_list(gap + 1, poem.gaps.size).flat_map(at => poem.passage(at))
+  prove range_list(gap, poem.gaps.size) == [gap] + range_list(gap + 1, poem.gaps.size)
+  prove range_list(gap, poem.gaps.size).flat_map(at => poem.passage(at))
+    == poem.passage(gap) + below
+  if gap < poem.statements.size {
+    sense_upward(poem, gap + 1)
+    spec before = below.reversed() + [Line.statement(poem.statements[gap])]
+    prove (poem.passage(gap) + below).reversed()
+      == before + poem.gaps[gap].reversed().map(phrase => Line.phrase(phrase))
+    run_starts_afresh(before, poem.gaps[gap].reversed())
+  } else {
+    prove (poem.passage(gap) + below).reversed()
+      == poem.gaps[gap].reversed().map(phrase => Line.phrase(phrase))
+    run_starts_afresh([], poem.gaps[gap].reversed())
+  }
+}
+
+proof fn run_starts_afresh(before: [Line], run: [Phrase]) {
+  require progress_through(before) is :between_sentences
+  claim progress_through(before + run.map(phrase => Line.phrase(phrase))) == progress_after(run)
+
+  if run.size > 0 { run_starts_afresh(before, run[..run.size - 1]) }
 }

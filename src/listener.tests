@@ -17,6 +17,7 @@ const openers: List<Text> = [
 
 const refusals: List<Text> = [
   "i will not", "i refuse to", "i would rather not", "i see no reason to", "i won't", "i shan't",
+  "you can't make me", "'tis not for me to",
 ]
 
 const pretenses: List<Text> = ["pretend", "make believe", "kid myself", "play along", "imagine"]
@@ -54,7 +55,9 @@ pub data Hearing { beliefs: Map<Text, Belief>, is_finished: Bool }
 pub fn hear(poem: [Text]) -> Hearing {
   var beliefs = Map<Text, Belief>(), sentence = List<Text>()
   for at, line in poem {
-    expect (line[0] is 'A'..='Z') == (sentence.is_empty() or line.first_bytes(2) is "I " | "I'")
+    is_answer = sentence is [question] and question.ends_with("?") and refusals.has(bare(line))
+    expect (line.trim_prefix("'")[0] is 'A'..='Z')
+      == (sentence.is_empty() or is_answer or line.first_bytes(2) is "I " | "I'")
     if is_statement(line) {
       expect line.ends_with(".")
       beliefs[bare(line)] = belief_after(sentence.map(lead => bare(lead)))

@@ -1,5 +1,6 @@
 // Gives each reading its own capitals and punctuation.
 import unicode
+import ./flags { is_sound, progress_through }
 import ./grammar { Progress }
 import ./poems { Line, Poem }
 import ./statements { Direction }
@@ -28,6 +29,7 @@ pub spec fn is_written_as(text: [u8], words: Str) -> Bool {
 
 pub fn Verse.text(self) -> Text {
   claim if is_mark(@mark) { is_written_as(result, @line.words()) }
+  claim if not @is_capitalized { result.bytes == @line.words().bytes + @mark.bytes }
 
   words = @line.words()
   written = if @is_capitalized { capitalized(words) } else { words }
@@ -67,6 +69,22 @@ fn mark_after(line: Line, progress: Progress, is_last: Bool) -> Text {
   }
 }
 
+// Whether a verse is the first, or follows a statement, a full stop or a question mark.
+spec fn follows_a_stop(verses: [Verse], at: Int) -> Bool {
+  require 0 <= at < verses.size
+
+  at == 0 or verses[at - 1].line is :statement(_) or verses[at - 1].mark is "." | "?"
+}
+
+// Whether a verse follows a question, and isn't the refusal that would answer it.
+spec fn ignores_a_question(verses: [Verse], at: Int) -> Bool {
+  require 0 <= at < verses.size
+
+  at > 0
+    and verses[at - 1].mark == "?"
+    and not (verses[at].line is :phrase(phrase) and phrase.role() is :refusal)
+}
+
 pub fn reading(poem: Poem, direction: Direction) -> List<Verse> {
   claim result.size == poem.layout().size
   claim every done, verse in result {
@@ -75,6 +93,18 @@ pub fn reading(poem: Poem, direction: Direction) -> List<Verse> {
       and is_mark(verse.mark)
   }
 
+  // Each sentence gets a capital, and no other line does. An answer is a sentence of its own.
+  claim every at, verse in result {
+    verse.is_capitalized == (follows_a_stop(result, at) and not ignores_a_question(result, at))
+  }
+
+  // The harm, going by the punctuation alone: a poem with no flags needs no capital put right.
+  claim if is_sound(poem) {
+    every at, verse in result { verse.is_capitalized == follows_a_stop(result, at) }
+  }
+
+  proof if is_sound(poem) { flags.sound_poems_make_sense(poem) }
+  spec in_order = if direction is :downward { poem.layout() } else { poem.layout().reversed() }
   lines = poem.lines()
   var verses = List<Verse>(), progress = Progress.between_sentences
   for done in 0..lines.size {
@@ -84,6 +114,19 @@ pub fn reading(poem: Poem, direction: Direction) -> List<Verse> {
         and verse.line == lines[verse.number - 1]
         and is_mark(verse.mark)
     }
+
+    invariant every earlier, verse in verses {
+      verse.is_capitalized
+        == (follows_a_stop(verses, earlier) and not ignores_a_question(verses, earlier))
+    }
+
+    invariant (progress is :asking) == (done > 0 and verses[done - 1].mark == "?")
+    invariant (progress is :between_sentences)
+      == (done == 0 or verses[done - 1].line is :statement(_) or verses[done - 1].mark == ".")
+
+    invariant progress_through(in_order[..done]) is :tangled
+      or (progress_through(in_order[..done]) == progress
+        and every earlier in 0..done { not ignores_a_question(verses, earlier) })
 
     at = if direction is :downward { done } else { lines.size - 1 - done }
     is_capitalized = progress is :between_sentences

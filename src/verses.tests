@@ -1,4 +1,4 @@
-import ./phrases { Taught }
+import ./phrases { Role, Taught }
 import ./samples { apples, kind, link, said }
 
 fn printed(lines: [Line], direction: Direction) -> Text {
@@ -42,4 +42,26 @@ test "a taught phrase has its mark only in the middle of a sentence" {
   expect printed([apples(), fool, wont], :upward)
     == "I won't, / fool myself: / she steals my apples."
   expect printed([apples(), wont], :downward) == "She steals my apples. / I won't..."
+}
+
+fn taught(role: Role, words: Str) -> Line { :phrase(:taught(Taught { role, words })) }
+
+test "a sentence begins with a capital, whatever its letter and whatever marks open it" {
+  opening = each("", "'", "“‘", "(", "¡")
+  for code in 0..0x20000 {
+    letter = Char.of(u32(code)) else continue
+    if not unicode.is_letter(letter) or unicode.title_char(letter) == letter { continue }
+
+    (small, big) = ("{opening}{letter}o", "{opening}{unicode.title_char(letter)}o")
+    lines = [said(:down, small), taught(:pretense, small), taught(:refusal, small)]
+    expect printed(lines, :downward) == "{big}. / {big}? / {big}."
+    expect printed(lines, :upward) == "{big} / {small} / {small}."
+  }
+}
+
+test "of the lines that can follow a question, only a refusal gets a capital" {
+  (question, role) = (taught(:pretense, "fool myself"), each(Role.all))
+  expect printed([question, taught(role, "no way")], :downward)
+    == if role is :refusal { "Fool myself? / No way." } else { "Fool myself? / no way..." }
+  expect printed([question, kind()], :downward) == "Fool myself? / she is kind."
 }

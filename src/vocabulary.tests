@@ -16,6 +16,8 @@ pub table Lesson | kind: Role  | words: Str                   | mark: Str {
   then_again     | :contrast   | "then again"                 | ","
   wont           | :refusal    | "i won't"                    | ""
   shant          | :refusal    | "i shan't"                   | ""
+  make_me        | :refusal    | "you can't make me"          | ""
+  not_for_me     | :refusal    | "'tis not for me to"         | ""
   play_along     | :pretense   | "play along"                 | ""
   imagine        | :pretense   | "imagine"                    | ":"
   pretend        | :pretense   | "pretend"                    | ""
