@@ -56,6 +56,15 @@ pub fn full_stop(words: Str) -> Text {
   if unquoted.last_bytes(1) is "." | "!" | "?" { "" } else { "." }
 }
 
+// The progress is the speaker's before the line is read. Only a refusal can answer a question.
+fn begins_sentence(line: Line, progress: Progress) -> Bool {
+  match progress {
+    :between_sentences => true
+    :asking => line is :phrase(phrase) and phrase.role() is :refusal
+    :leading_in(_) | :refusing(_) | :tangled => false
+  }
+}
+
 // The progress is the speaker's once the line has been read.
 fn mark_after(line: Line, progress: Progress, is_last: Bool) -> Text {
   claim is_mark(result)
@@ -129,7 +138,7 @@ pub fn reading(poem: Poem, direction: Direction) -> List<Verse> {
         and every earlier in 0..done { not ignores_a_question(verses, earlier) })
 
     at = if direction is :downward { done } else { lines.size - 1 - done }
-    is_capitalized = progress is :between_sentences
+    is_capitalized = begins_sentence(lines[at], progress)
     progress = match lines[at] {
       :statement(_) => :between_sentences
       :phrase(phrase) => progress.after(phrase.role())
