@@ -117,7 +117,7 @@ pub spec fn progress_through(lines: [Line]) -> Progress {
   }
 }
 
-// So in a sound poem, every question is answered.
+// Soundness is stated gap by gap. This says that each reading makes sense from end to end.
 pub proof fn sound_poems_make_sense(poem: Poem) {
   require is_sound(poem)
   claim progress_through(poem.layout()) is :between_sentences

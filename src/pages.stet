@@ -82,7 +82,6 @@ fn margin(number: Int, width: Int, style: Style) -> Text {
   digits = "{number}"
   spec padding = max(width - digits.char_count(), 0)
   prove "  ".bytes + repeated_byte(' ', padding) == repeated_byte(' ', padding + 2)
-  prove digits.pad_start(width).bytes == repeated_byte(' ', padding) + signed_decimal(number)
   "  {digits.pad_start(width)}  "
 }
 

@@ -184,8 +184,6 @@ pub fn replace_dropped(edit poem: Poem, dropped: Phrase, book: Phrasebook, seed:
       is_replaced_in((old poem).gaps[done], dropped, book, poem.gaps[done])
     }
 
-    invariant every later in gap..poem.gaps.size { poem.gaps[later] == (old poem).gaps[later] }
-
     poem.set_gap(gap, replaced_in(poem.gaps[gap], dropped, edit palette))
   }
 }

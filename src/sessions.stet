@@ -182,7 +182,6 @@ fn Session.undo(edit self) -> List<Text> {
   (@poem, @book) = (Poem.empty(), Phrasebook.stock())
   for seed, change in @changes {
     invariant made_by(@changes[..seed]) == (@poem, @book) and has_no_repeats(@poem.statements)
-    invariant @poem.fits(@book)
 
     _ = changes.apply(edit @poem, edit @book, change, seed) catch _ {
       panic("each change has worked before")

@@ -33,9 +33,7 @@ pub fn Verse.text(self) -> Text {
 
   words = @line.words()
   written = if @is_capitalized { capitalized(words) } else { words }
-  prove (written.bytes + @mark.bytes)[..written.size] == written.bytes
   prove (written.bytes + @mark.bytes)[written.size..] == @mark.bytes
-  prove differs_by_a_capital(written, @line.words())
   written + @mark
 }
 
@@ -129,10 +127,12 @@ pub fn reading(poem: Poem, direction: Direction) -> List<Verse> {
         == (follows_a_stop(verses, earlier) and not ignores_a_question(verses, earlier))
     }
 
+    // The last verse shows whether a sentence has ended, and whether it was a question.
     invariant (progress is :asking) == (done > 0 and verses[done - 1].mark == "?")
     invariant (progress is :between_sentences)
       == (done == 0 or verses[done - 1].line is :statement(_) or verses[done - 1].mark == ".")
 
+    // Every question has been answered, for as long as the reading makes sense.
     invariant progress_through(in_order[..done]) is :tangled
       or (progress_through(in_order[..done]) == progress
         and every earlier in 0..done { not ignores_a_question(verses, earlier) })
