@@ -1,8 +1,7 @@
 # Notes
 
 ## Open questions
-- Which reason should a statement get if it matches a phrase of mine and has another fault too, as
-  "and mind you" or "fool myself?" would? For now it's told that it's one of my phrases.
+None.
 
 ## Rules that must always hold
 1. The two poems have exactly the same lines in opposite order, apart from capitals and punctuation.
@@ -32,8 +31,9 @@
 - `teach` is refused for just these reasons, in this order: there's no such kind or no words, it has
   an unprintable character or several sentences, it's in the phrasebook, or it matches a statement
   in the poem. The last names the first such line.
-- A statement or a rewording that matches a phrase of mine is refused. The other rules for
-  statements go by the stock phrases alone, even those that I've dropped.
+- A statement or a rewording that matches a phrase of mine is refused, and told so even if it also
+  breaks a rule for plain statements, as "and mind you" or "fool myself?" would. Those rules go by
+  the stock phrases alone, even those that I've dropped.
 - `drop` gives each line that had the phrase another of the same kind, an unused one of mine if
   there is one, and changes no other line. It prints the poems only if a line changed. It's refused
   for a phrase that isn't in the phrasebook, and for the last of a kind.

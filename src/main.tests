@@ -1092,3 +1092,40 @@ test "in a flagged poem, a refusal is the only line to get a capital after a que
     exit_code: 1,
   )
 }
+
+test "a statement that's a phrase of mine is told so, whatever else is wrong with it"
+    with scenarios {
+  expect_conversation(
+    """
+      teach connective and mind you,
+      teach pretense fool myself
+      both and mind you
+      down Fool myself?
+      both she sings
+      reword 1 And mind you
+
+      """,
+    """
+      {greeting}
+      Learned (connective): and mind you,
+      Learned (pretense): fool myself
+      That's one of your phrases, so it can't be a statement.
+      That's one of your phrases, so it can't be a statement.
+      Added at line 1 (affirmed downward, affirmed upward): she sings
+      That's one of your phrases, so it can't be a statement.
+
+      Read downward, by the complainer:
+        She sings.
+
+      Read upward, by the admirer:
+        She sings.
+
+      What the complainer has said:
+        I'm sure that she sings.
+
+      What the admirer has said:
+        I'm sure that she sings.
+
+      """,
+  )
+}
