@@ -41,3 +41,11 @@ test "$(grep -E '^  (No way number|As if)' out | sort -u | wc -l)" = 1500
 { long "teach denial" " I won't"; long drop " I WON’T"; } | "$PROGRAM" > out
 long "Dropped (denial):" " I won't" > reply
 sed -n 5p out | cmp - reply
+
+# Each of 3,000 complaints gets a hinge, and each answer to its question has a capital.
+awk 'BEGIN {
+  for (n = 0; n < 3000; n++) print "teach refusal no bribe of", n, "will make me"
+  for (n = 0; n < 3000; n++) print "down she has cat number", n
+}' | "$PROGRAM" > out
+test "$(grep -c '?$' out)" = 3000
+test "$(grep -c '^  No bribe of [0-9]* will make me\.$' out)" = 3000
