@@ -1,7 +1,11 @@
 # Notes
 
 ## Open questions
-None.
+- Should a sentence get a capital if it opens with a mark and then a space, as "... you can't make
+  me" and "« non »" do? For now it gets none, even as a reading's first line: it doesn't begin with
+  a letter, and no line but an answer was to change.
+- Does rule 13 cover a first word "i"? For now it doesn't. That's tidied to "I" when a statement or
+  a phrase is read, as the reply shows, and so it's "I" in the middle of a sentence too.
 
 ## Rules that must always hold
 1. The two poems have exactly the same lines in opposite order, apart from capitals and punctuation.
@@ -19,6 +23,9 @@ None.
 10. Neither `teach` nor `drop` changes what either speaker has said, even in a flagged poem.
 11. Every phrase in my poem is in the phrasebook, and no statement is, even after an edit or an
     `undo`.
+12. In a poem with no flags, every sentence begins with a capital, if it begins with a letter that
+    has one, whatever phrases I've taught.
+13. The partner never adds a capital in the middle of a sentence.
 
 ## Other rules
 - The phrasebook has the stock phrases and those that I've taught, less any that I've dropped. An
@@ -45,6 +52,10 @@ None.
   with "(yours)". Its heading explains a hinge by "I will not / pretend", even if those are dropped.
 - An edit that breaks the poem is made and flagged, and never refused for that, since some changes
   take two edits. The flag stays until the poem is right again.
+- A refusal that answers a pretense's question takes a capital, as a reading's first line does, even
+  in a flagged poem. Any other line that follows the question gets none.
+- A capital goes after any marks that are joined to the first word, as in "'Tis not for me to". A
+  letter whose capital would be two letters, such as "ß" or "ﬁ", is left as it is.
 - A hedged statement ("I suspect") counts as affirmed, and a doubted one ("I doubt that") as denied.
 - Two denials in a row cancel, and any hedge or doubt among them makes the speaker tentative.
 - A connective has to begin its sentence, so one that's next to a denial is flagged in one reading.

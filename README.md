@@ -70,6 +70,10 @@ You can then `insert` your phrase or `reword` to it, and the partner uses yours 
 Teaching leaves the poem as it is, so type `again` to have it rewritten with them. `drop` takes any
 phrase but the last of its kind, and each line that had it gets another of that kind.
 
+A phrase, like a statement, can keep its first capital in mid-sentence, as in "The truth is / Pigs
+will fly before I say", unless you type it in lower case. It's given one where it begins a sentence,
+and that includes a refusal that answers a question: "Fool myself? / You can't make me."
+
 The partner can't know what your phrase means, so it trusts the kind. If you teach "I swear" as a
 denial, it's used and paraphrased as a denial, and nothing is flagged. Nor does it look for your
 phrases inside a statement: "and mind you" is then refused, but "she sings, and mind you" is taken.
@@ -88,6 +92,10 @@ end of a sentence. They don't look inside a statement, and take each one to be a
   mark on each. That holds in the clean copy and in the draft, where each line has its own number.
   They're the poem as it stands, after `show`, `quit`, an edit, `mend`, `again`, `undo` or a `drop`
   that changes a line.
+- In a sound poem, the lines that are chosen for a capital are just the first of a reading and those
+  that follow a statement, a full stop or a question mark, whatever phrases you've taught. So they
+  are in a broken poem, except that after a question only a refusal is chosen. Any other line keeps
+  its words as they were stored. Putting the capital on the page is only tested.
 - Adding a statement keeps a sound poem sound. Even in a broken poem, the new statement is right in
   both readings. `mend` makes any poem sound, and so does `again` if there's a statement.
 - The reply to a statement that's taken gives its line number and its sides, and ends with exactly
@@ -134,8 +142,10 @@ The proofs are about calls that return, so they don't rule out a crash or runnin
   A model of the phrasebook judges that, and the list from `phrases`, in random sessions.
 - That a statement is one sentence, isn't a question, and doesn't begin or end with a connective.
 - That an edit by hand does just what it says, and which edits are refused.
-- Which capital and mark a line gets, the order of a paraphrase's sentences, the wording and line
-  numbers of flags and of remarks such as "Both readings hold", and the exit code.
+- That a line that's chosen for a capital has it on its first letter, which is tried for every
+  letter that has one, and that the printed pages have those capitals and no others.
+- Which mark a line gets, the order of a paraphrase's sentences, the wording and line numbers of
+  flags and of remarks such as "Both readings hold", and the exit code.
 - That `again` uses as few hinges as it can. Adding keeps the other statements in order, so it may
   need more once you've edited the poem or changed who believes something.
 
