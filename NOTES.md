@@ -1,11 +1,7 @@
 # Notes
 
 ## Open questions
-- Should a sentence get a capital if it opens with a mark and then a space, as "... you can't make
-  me" and "« non »" do? For now it gets none, even as a reading's first line: it doesn't begin with
-  a letter, and no line but an answer was to change.
-- Does rule 13 cover a first word "i"? For now it doesn't. That's tidied to "I" when a statement or
-  a phrase is read, as the reply shows, and so it's "I" in the middle of a sentence too.
+None.
 
 ## Rules that must always hold
 1. The two poems have exactly the same lines in opposite order, apart from capitals and punctuation.
@@ -26,6 +22,9 @@
 12. In a poem with no flags, every sentence begins with a capital, if it begins with a letter that
     has one, whatever phrases I've taught.
 13. The partner never adds a capital in the middle of a sentence.
+14. A `replace` changes every statement that has OLD, or is refused with a reason and changes
+    nothing.
+15. A `replace` never changes a phrase, or a statement that doesn't have OLD.
 
 ## Other rules
 - The phrasebook has the stock phrases and those that I've taught, less any that I've dropped. An
@@ -56,6 +55,10 @@
   in a flagged poem. Any other line that follows the question gets none.
 - A capital goes after any marks that are joined to the first word, as in "'Tis not for me to". A
   letter whose capital would be two letters, such as "ß" or "ﬁ", is left as it is.
+- A sentence that opens with a mark and then a space, as "... you can't make me" and "« non »" do,
+  gets no capital, even as a reading's first line.
+- A first word "i" is tidied to "I" when a statement or a phrase is read, and so it's "I" in the
+  middle of a sentence too. That isn't the partner adding a capital.
 - A hedged statement ("I suspect") counts as affirmed, and a doubted one ("I doubt that") as denied.
 - Two denials in a row cancel, and any hedge or doubt among them makes the speaker tentative.
 - A connective has to begin its sentence, so one that's next to a denial is flagged in one reading.
@@ -86,6 +89,19 @@
 - Saying a statement again, in any capitals, with straight or curly marks and however its accents
   are typed, replaces it and who believes it. It's printed as it was last typed. A `reword` that
   would repeat another line's statement is refused.
+- `replace OLD with NEW` is parted at the first "with" that has only spaces beside it, in any
+  capitals. If there's none, or a side is empty or invisible, the reply says how to write it.
+- OLD is looked for in statements alone, ignoring capitals, curls and the typing of accents, just as
+  when one is said again. There must be no letter or digit just before or after it, and an accent or
+  a vowel sign is part of its letter. Other punctuation counts, so "apples." isn't found at the end
+  of a statement, which has lost its stop.
+- NEW goes in as typed wherever OLD is found, from left to right, and isn't searched again. The
+  statement is then tidied as usual, and keeps its line and who believes it.
+- The reply to a `replace` counts the lines that had OLD, even one that comes out as it was. The
+  numbered poems and any flags follow, and `undo` takes it all back as one change.
+- A `replace` is refused for just these reasons, in this order: no statement has OLD, a statement
+  would be one that's refused as a phrase or for not being plain, or two statements would be the
+  same once all had been changed. The last two name the first such line, or pair of lines.
 - Adding a statement rewrites the phrases just above and below it, even if the writer chose them.
   Saying it again also rewrites those where it was, and `again` rewrites all of them.
 - Deleting a statement's line withdraws the statement. Only what that does to the others is flagged.
