@@ -162,3 +162,14 @@ test "a dropped phrase gives way to unused ones of mine, but only of its own kin
   expect session.words()[..2].sorted() == ["even so", "still"]
   expect session.words()[2] is "yet" | "all the same"
 }
+
+test "a sentence that opens with a mark and then a space gets no capital" {
+  words = each("... you can't make me", "« non »")
+  expect after(["both {words}"]).answer("quit").lines[2] == "  {words}."
+  expect after(["teach refusal {words}", "down she sings"]).answer("quit").lines[4] == "  {words}."
+}
+
+test "a first word i is tidied to I, and stays so in the middle of a sentence" {
+  var session = after(["teach hedge i swear", "both i weep", "insert 1 i swear", "insert 1 and"])
+  expect session.answer("quit").lines[2..5] == ["  And", "  I swear", "  I weep."]
+}
