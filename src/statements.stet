@@ -31,17 +31,18 @@ pub fn Statement.has_words_of(self, other: Statement) -> Bool {
       == (spelling(_rest.chars.remaining()) == spelling(theirs.remaining()))
 
     next = theirs.next() else return false
-    if ours != next and not is_alike(ours, next) { return false }
+    if ours != next and folded(ours) != folded(next) { return false }
   }
 
   theirs.next() is none
 }
 
-fn is_alike(one: Char, other: Char) -> Bool {
-  match (unicode.fold_char(one), unicode.fold_char(other)) {
-    ('\'' | '‘' | '’', '\'' | '‘' | '’') => true
-    ('"' | '“' | '”', '"' | '“' | '”') => true
-    (first, second) => first == second
+// A character with no capital and no curl.
+pub fn folded(c: Char) -> Char {
+  match unicode.fold_char(c) {
+    '‘' | '’' => '\''
+    '“' | '”' => '"'
+    other => other
   }
 }
 
@@ -55,7 +56,7 @@ spec fn spelling(typed: [Char]) -> [Char] {
   typed.map(c => match unicode.fold_char(c) {
     '‘' | '’' => '\''
     '“' | '”' => '"'
-    folded => folded
+    other => other
   })
 }
 
