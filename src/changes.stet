@@ -7,6 +7,7 @@ import ./partner
 import ./phrasebooks { Phrasebook, key_of }
 import ./phrases { Taught }
 import ./poems { Poem }
+import ./replacements
 import ./statements { Direction, Statement, has_no_repeats, is_same, times_said }
 
 const flagged = "Done, but see the flags below. You can edit on, undo, or have me mend it."
@@ -34,6 +35,7 @@ pub spec fn is_done(before: Poem, book: Phrasebook, change: Change, after: Poem)
     :again => is_sound(after) and is_permutation(after.statements, before.statements)
     :teach(_) => after == before
     :drop(_) => say_the_same(before, after)
+    :replace(_) => after.gaps == before.gaps
     :by_hand(_) => true
   }
 }
@@ -123,6 +125,10 @@ pub fn apply(edit poem: Poem, edit book: Phrasebook, change: Change, seed: Int) 
     :by_hand(by_hand) => {
       poem = edited(poem, by_hand, book)
       if flags.find(poem).is_empty() { "Both readings hold." } else { flagged }
+    }
+    :replace(replacement) => {
+      count = replacements.apply(edit poem, replacement, book)
+      "Replaced in {count} {if count == 1 { "line" } else { "lines" }}."
     }
     :mend => {
       if flags.find(poem).is_empty() { fail Objection { message: "There's nothing to mend." } }

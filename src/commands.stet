@@ -2,6 +2,7 @@
 import unicode
 import ./phrasebooks { Phrasebook }
 import ./phrases { Phrase, Role, Taught }
+import ./searches { Search }
 import ./statements { Believers, Statement }
 
 // The numbers are line numbers as they were typed, and may be outside the poem.
@@ -12,7 +13,17 @@ pub type Edit =
   | swap(Int, Int)
   | reword(Int, Text)
 
-pub type Change = say(Statement) | by_hand(Edit) | mend | again | teach(Taught) | drop(Text)
+pub data Replacement { search: Search, substitute: Text }
+
+pub type Change =
+  | say(Statement)
+  | by_hand(Edit)
+  | replace(Replacement)
+  | mend
+  | again
+  | teach(Taught)
+  | drop(Text)
+
 pub type Command = change(Change) | undo | show | phrases | help | quit
 
 // Why a line can't be obeyed, in words for the writer.
@@ -32,6 +43,9 @@ pub const help = """
     move N M           make line N line M
     swap N M           exchange two lines
     reword N WORDS     change a statement's words, or one phrase for another
+
+  Change a word or a name in every statement that has it:
+    replace OLD with NEW
 
   Choose the phrases that I write with:
     teach KIND PHRASE  give me a phrase of your own
@@ -100,6 +114,17 @@ fn parse_edit(verb: Str, operands: Str) -> Edit? {
   }
 }
 
+fn parse_replacement(operands: Str) -> Replacement {
+  form = "replace OLD with NEW"
+  typed = statements.normalized(operands)
+  words = unicode.words(typed)
+  at = words.find_where(word => word.equals_no_case_ascii("with")) else fail usage(form)
+  (sought, substitute) = (words[..at].join(" "), words[at + 1..].join(" "))
+  if sought.is_empty() or substitute.is_empty() { fail usage(form) }
+
+  Replacement { search: Search(sought), substitute }
+}
+
 fn parse_lesson(operands: Str) -> Taught {
   form = "teach KIND PHRASE"
   (kind, typed) = first_word(operands)
@@ -121,6 +146,7 @@ pub fn parse(line: Str, book: Phrasebook) -> Command {
   if parse_edit(verb, rest) is some(by_hand) { return :change(:by_hand(by_hand)) }
 
   match (verb[..], rest) {
+    ("replace", _) => :change(:replace(parse_replacement(rest)))
     ("mend", "") => :change(:mend)
     ("again", "") => :change(:again)
     ("teach", _) => :change(:teach(parse_lesson(rest)))

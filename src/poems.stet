@@ -140,6 +140,12 @@ pub fn Poem.set_gap(edit self, gap: Size, take run: List<Phrase>) {
   @gaps[gap] = run
 }
 
+pub fn Poem.set_statements(edit self, take statements: List<Statement>) {
+  require statements.size == @statements.size
+
+  @statements = statements
+}
+
 // Puts a statement just below a gap, and leaves an empty gap below it.
 pub fn Poem.insert(edit self, gap: Size, take statement: Statement) {
   require gap < @gaps.size

@@ -92,7 +92,7 @@ spec fn must_obey(poem: Poem, book: Phrasebook, command: Command) -> Bool {
     :change(:again) => not poem.statements.is_empty()
     :change(:teach(taught)) => changes.can_teach(poem, book, taught)
     :change(:drop(typed)) => changes.can_drop(book, typed)
-    :change(:by_hand(_)) | :undo => false
+    :change(:by_hand(_) | :replace(_)) | :undo => false
     else => true
   }
 }
@@ -167,7 +167,7 @@ fn Session.needs_draft(self, change: Change) -> Bool {
   match change {
     :say(_) | :teach(_) => false
     :drop(typed) => @book.find_typed(typed) is some(phrase) and @poem.has_phrase(phrase)
-    :by_hand(_) | :mend | :again => true
+    :by_hand(_) | :replace(_) | :mend | :again => true
   }
 }
 

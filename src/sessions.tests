@@ -76,6 +76,7 @@ test "help prints every command" {
     "move",
     "swap",
     "reword",
+    "replace",
     "show",
     "teach",
     "drop",

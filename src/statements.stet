@@ -68,6 +68,18 @@ pub spec fn has_no_repeats(said: [Statement]) -> Bool {
   every statement: Statement { times_said(said, statement) <= 1 }
 }
 
+// The positions of the first statement that repeats another: the other's, and then its own.
+pub fn first_repeat(said: [Statement]) -> (Size, Size)? {
+  var seen = Map<List<Char>, Size>()
+  for at, statement in said {
+    key = statement.words.char_list().map(c => folded(c))
+    if seen.get(key) is some(earlier) { return (earlier, at) }
+    seen[key] = at
+  }
+
+  none
+}
+
 // Why some words can't follow "it is untrue that", or can't end a poem.
 pub table NotPlain  | message: Str {
   no_words          | "A statement needs some words, as in: she steals my apples"
