@@ -12,6 +12,9 @@ type Side = down | up | both | neither
 type Link = stock(Stock) | mine(Lesson)
 type Wording = statement(Topic) | phrase(Link)
 
+// What a replace looks for: a topic, the word that every statement has, or a phrase.
+type Sought = topic(Topic, Topic) | subject | phrase(Link)
+
 // A number wraps around, so that it names a line of the poem or is just outside it.
 type Number = Int where 0 <= it <= 40
 
@@ -22,6 +25,7 @@ type Step =
   | move(Number, Number)
   | swap(Number, Number)
   | reword(Number, Wording)
+  | replace(Sought)
   | mend
   | again
   | teach(Lesson)
@@ -65,6 +69,9 @@ fn Draft.typed(self, step: Step) -> Text {
     :move(from, to) => "move {@number(from)} {@number(to)}"
     :swap(first, second) => "swap {@number(first)} {@number(second)}"
     :reword(line, wording) => "reword {@number(line)} {wording.words()}"
+    :replace(:topic(from, to)) => "replace {from.name.upper_ascii()} with {to.name}"
+    :replace(:subject) => "replace she with She"
+    :replace(:phrase(phrase)) => "replace {phrase.words()} with hogwash"
     :mend => "mend"
     :again => "again"
     :teach(lesson) => "teach {lesson.kind.name} {lesson.words}{lesson.mark}"
@@ -98,6 +105,14 @@ fn Draft.edited(self, step: Step) -> Draft? {
 
       lines[at] = wording.words()
     }
+    :replace(:topic(from, to)) => {
+      side = try asked.swap_remove(from.words())
+      if asked.has(to.words()) { return none }
+      asked[to.words()] = side
+      lines[@number_of(from.words()) - 1] = to.words()
+    }
+    :replace(:subject) => if asked.is_empty() { return none }
+    :replace(:phrase(_)) => return none
     :say(_, _) | :mend | :again | :teach(_) | :drop(_) | :undo =>
       panic("that isn't an edit by hand")
   }
@@ -233,7 +248,7 @@ fn Writer.expected(self, step: Step, page: [Text]) -> Draft? {
 fn reports_a_change(reply: Reply) -> Bool {
   [
     "Added", "We had that one", "Done", "Both readings hold", "Mended", "How about this", "Undone",
-    "Learned", "Dropped",
+    "Learned", "Dropped", "Replaced",
   ].any(remark => reply.lines[0].starts_with(remark))
 }
 
@@ -274,6 +289,11 @@ fn Writer.try_step(edit self, step: Step) {
       expect reply.lines.size == 1
     } else {
       expect_numbered(reply.lines, clean_copy.lines)
+    }
+
+    if step is :replace(sought) {
+      count = if sought is :subject { @draft.asked.size } else { 1 }
+      expect reply.lines[0] == "Replaced in {count.with_noun("line")}."
     }
 
     expect reply.warnings == clean_copy.warnings
@@ -318,7 +338,7 @@ fn pick<T: Copy>(edit rng: random.Rng, choices: [T]) -> T { choices[rng.below(ch
 fn draw_step(edit rng: random.Rng) -> Step {
   (first, second) = (rng.below(41), rng.below(41))
   (topic, phrase) = (pick(edit rng, Topic.all), Link.stock(pick(edit rng, Stock.all)))
-  match rng.below(12) {
+  match rng.below(14) {
     0 | 1 => :say(pick(edit rng, Side.all), topic)
     2 => :insert(first, phrase)
     3 => :delete(first)
@@ -328,6 +348,8 @@ fn draw_step(edit rng: random.Rng) -> Step {
     8 => :reword(first, :phrase(phrase))
     9 => :mend
     10 => :again
+    11 => :replace(:topic(topic, pick(edit rng, Topic.all)))
+    12 => :replace(pick(edit rng, [Sought.subject, :phrase(phrase)]))
     else => :undo
   }
 }
@@ -343,13 +365,14 @@ fn Writer.draw_own_step(self, edit rng: random.Rng) -> Step {
   links = Stock.all.map(stock => Link.stock(stock)) + Lesson.all.map(lesson => Link.mine(lesson))
   in_poem = links.filter(link => @draft.lines.has(link.words()))
   lesson = pick(edit rng, Lesson.all)
-  match rng.below(12) {
+  match rng.below(13) {
     0 | 1 => :teach(lesson)
     2 | 3 if not in_poem.is_empty() => :drop(pick(edit rng, in_poem))
     4 => :drop(pick(edit rng, links))
     5 => :insert(rng.below(41), :mine(lesson))
     6 => :reword(rng.below(41), :phrase(:mine(lesson)))
     7 | 8 => :say(pick(edit rng, Side.all), pick(edit rng, Topic.all))
+    9 if not in_poem.is_empty() => :replace(:phrase(pick(edit rng, in_poem)))
     else => draw_step(edit rng)
   }
 }
