@@ -49,3 +49,22 @@ awk 'BEGIN {
 }' | "$PROGRAM" > out
 test "$(grep -c '?$' out)" = 3000
 test "$(grep -c '^  No bribe of [0-9]* will make me\.$' out)" = 3000
+
+# A replace reaches all of 3,000 statements, or none if the last would then repeat the first.
+awk 'BEGIN {
+  for (n = 0; n < 3000; n++) print (n % 2 ? "up" : "down"), "she has cat number", n
+  print "replace cat with goat\nreplace 2999 with 0\nreplace goat with hen\nundo"
+}' | "$PROGRAM" > out
+test "$(grep -cx 'Replaced in 3000 lines\.' out)" = 2
+grep -qx 'Lines 1 and 5999 would say the same thing\.' out
+test "$(grep -cE '^  I.* that she has goat number' out)" = 6000
+
+# A long OLD that nearly matches at every word is no slower, and nor are 200,000 matches.
+{
+  long both " she sings"
+  awk 'BEGIN { printf "replace"; for (n = 0; n < 100000; n++) printf " she sings"; print " sh with x" }'
+  echo "replace SINGS with hums"
+} | "$PROGRAM" > out
+test "$(sed -n 5p out)" = "No statement says that."
+long "  I'm sure that" " she hums" | sed 's/$/./' > reply
+tail -n 1 out | cmp - reply
