@@ -35,7 +35,10 @@ pub spec fn is_done(before: Poem, book: Phrasebook, change: Change, after: Poem)
     :again => is_sound(after) and is_permutation(after.statements, before.statements)
     :teach(_) => after == before
     :drop(_) => say_the_same(before, after)
-    :replace(_) => after.gaps == before.gaps
+    :replace(replacement) if replacements.can_replace(before, replacement, book) =>
+      replacements.is_replaced(before, replacement, after)
+        and replacements.spares_the_rest(before, replacement, after)
+    :replace(_) => after == before
     :by_hand(_) => true
   }
 }
@@ -113,6 +116,10 @@ pub fn apply(edit poem: Poem, edit book: Phrasebook, change: Change, seed: Int) 
 
   claim if change is :again { fails == (old poem).statements.is_empty() }
   claim if change is :mend { fails == is_sound(old poem) }
+  claim if change is :replace(replacement) {
+    succeeds == replacements.can_replace(old poem, replacement, old book)
+  }
+
   claim if change is :teach(taught) { succeeds == can_teach(old poem, old book, taught) }
   claim if change is :drop(typed) { succeeds == can_drop(old book, typed) }
   claim if fails { poem == old poem and book == old book }

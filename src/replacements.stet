@@ -1,22 +1,82 @@
 // Replaces some words all through the poem's statements, or else in none of them.
 import ./commands { Objection, Replacement }
+import ./flags { is_sound }
 import ./phrasebooks { Phrasebook }
 import ./poems { Poem }
-import ./statements { Statement, first_repeat }
+import ./statements { Statement, first_repeat, has_no_repeats }
+
+// What a statement should become, or none if it wouldn't be plain. This lets a claim speak of that.
+fn outcome(statement: Statement, replacement: Replacement) -> Statement? {
+  if not replacement.search.is_in(statement.words) { return statement }
+
+  typed = replacement.search.replaced(statement.words, replacement.substitute)
+  words = statements.parse_words(typed) catch _ { return none }
+  Statement { words, believers: statement.believers }
+}
+
+// Some statement has the words, each that does stays a fair statement, and no two end up the same.
+pub spec fn can_replace(poem: Poem, replacement: Replacement, book: Phrasebook) -> Bool {
+  poem.statements.any(statement => replacement.search.is_in(statement.words))
+    and has_no_repeats(
+      poem.statements.map(statement => outcome(statement, replacement) else statement)
+    )
+    and every statement in poem.statements {
+      if replacement.search.is_in(statement.words) {
+        outcome(statement, replacement) is some(changed) and not book.has_words(changed.words)
+      }
+    }
+}
+
+// Every statement has its outcome, in its old place, and the phrases are as they were.
+pub spec fn is_replaced(before: Poem, replacement: Replacement, after: Poem) -> Bool {
+  after.gaps == before.gaps and every at, statement in before.statements {
+    outcome(statement, replacement) == after.statements[at]
+  }
+}
+
+// The harm, whatever the outcomes are: no other words change, and no reading is broken or mended.
+pub spec fn spares_the_rest(before: Poem, replacement: Replacement, after: Poem) -> Bool {
+  after.gaps == before.gaps
+    and is_sound(after) == is_sound(before)
+    and every at, statement in before.statements {
+      after.statements[at].believers == statement.believers
+        and (replacement.search.is_in(statement.words) or after.statements[at] == statement)
+    }
+}
 
 // Returns the number of statements that had the words.
 pub fn apply(edit poem: Poem, replacement: Replacement, book: Phrasebook) -> Int {
+  claim succeeds == can_replace(old poem, replacement, book)
+  claim if succeeds {
+    is_replaced(old poem, replacement, poem) and has_no_repeats(poem.statements)
+  } else {
+    poem == old poem
+  }
+
+  claim spares_the_rest(old poem, replacement, poem)
+  claim if (old poem).fits(book) { poem.fits(book) }
+
   count = poem.statements.count(statement => replacement.search.is_in(statement.words))
   if count == 0 { fail Objection { message: "No statement says that." } }
 
   var changed = List<Statement>()
   for at, statement in poem.statements {
+    invariant changed.size == at
+    invariant every done in 0..at {
+      outcome(poem.statements[done], replacement) == changed[done]
+        and (if replacement.search.is_in(poem.statements[done].words) {
+          not book.has_words(changed[done].words)
+        })
+    }
+
     words = new_words(statement.words, replacement, book) catch e {
       fail Objection { message: "I can't change line {poem.lines_above(at + 1)}. {e.message}" }
     }
 
     changed.push(Statement { ..statement, words })
   }
+
+  prove changed == poem.statements.map(statement => outcome(statement, replacement) else statement)
 
   // This comes last, since a statement may become what another was before its own change.
   if first_repeat(changed) is some((earlier, later)) {

@@ -6,6 +6,7 @@ import ./flags { is_sound }
 import ./pages
 import ./phrasebooks { Phrasebook }
 import ./poems { Poem }
+import ./replacements { can_replace }
 import ./statements { has_no_repeats }
 
 // The changes are all those that made the poem and the phrasebook, so that undo can make them again
@@ -84,7 +85,8 @@ spec fn has_draft(lines: [Text], poem: Poem) -> Bool {
 }
 
 // The partner only refuses to write when it has nothing to work on, or is given a phrase as a
-// statement. A teach or a drop is only refused if it would spoil the phrasebook.
+// statement. A teach or a drop is only refused if it would spoil the phrasebook, and a replace if
+// it finds nothing or would spoil a statement.
 spec fn must_obey(poem: Poem, book: Phrasebook, command: Command) -> Bool {
   match command {
     :change(:say(statement)) => not book.has_words(statement.words)
@@ -92,7 +94,8 @@ spec fn must_obey(poem: Poem, book: Phrasebook, command: Command) -> Bool {
     :change(:again) => not poem.statements.is_empty()
     :change(:teach(taught)) => changes.can_teach(poem, book, taught)
     :change(:drop(typed)) => changes.can_drop(book, typed)
-    :change(:by_hand(_) | :replace(_)) | :undo => false
+    :change(:replace(replacement)) => can_replace(poem, replacement, book)
+    :change(:by_hand(_)) | :undo => false
     else => true
   }
 }

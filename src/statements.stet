@@ -70,14 +70,29 @@ pub spec fn has_no_repeats(said: [Statement]) -> Bool {
 
 // The positions of the first statement that repeats another: the other's, and then its own.
 pub fn first_repeat(said: [Statement]) -> (Size, Size)? {
+  claim (result is none) == has_no_repeats(said)
+  claim if result is some((earlier, later)) {
+    earlier < later < said.size and is_same(said[earlier], said[later])
+  }
+
   var seen = Map<List<Char>, Size>()
   for at, statement in said {
-    key = statement.words.char_list().map(c => folded(c))
+    invariant has_no_repeats(said[..at])
+    invariant every done in 0..at { seen.has(key_for(said[done])) }
+    invariant every key, done in seen { done < at and key == key_for(said[done]) }
+
+    key = key_for(statement)
     if seen.get(key) is some(earlier) { return (earlier, at) }
     seen[key] = at
   }
 
   none
+}
+
+fn key_for(statement: Statement) -> List<Char> {
+  claim result == spelling(statement.words.chars.remaining())
+
+  statement.words.char_list().map(c => folded(c))
 }
 
 // Why some words can't follow "it is untrue that", or can't end a poem.
