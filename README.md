@@ -33,6 +33,7 @@ It prints these two poems, one after the other:
 | `down`, `up`, `both` or `neither`, and a statement | add it, and say which readings believe it |
 | `show` | see both poems with line numbers, and the paraphrases |
 | `insert N PHRASE`, `delete N`, `move N M`, `swap N M`, `reword N WORDS` | edit by hand |
+| `replace OLD with NEW` | change a word or a name in every statement that has it |
 | `mend` | have the partner repair whatever is flagged |
 | `again` | have it start over from the same statements |
 | `teach KIND PHRASE` | give it a phrase of your own |
@@ -57,6 +58,20 @@ statements, the reply ends with:
 A denial between a complaint and some praise serves them both. A statement with no such partner
 gets a *hinge*, which denies in only one direction: "I will not / pretend / she is kind" one way,
 and "Pretend? / I will not." the other.
+
+### Replacing a word or a name
+    replace mrs. patel with Miss Lee
+    replace dog with goat
+
+OLD is found in any capitals, but only as whole words, so "cat" is found in "cat's" and not in
+"catches". Phrases are left alone, even your own. NEW goes in as you typed it, so leave off a final
+full stop. Nothing else is adjusted: "a dog" can become "a owl".
+
+If any statement would stop being plain, match a phrase or repeat another, none is changed, and the
+reply says where:
+
+    I can't change line 3. That ends on a connective, so a reading could be left dangling.
+    Lines 1 and 5 would say the same thing.
 
 ### Your own phrases
 KIND is denial, doubt, hedge, assurance, connective, contrast, refusal or pretense, and `phrases`
@@ -90,8 +105,8 @@ end of a sentence. They don't look inside a statement, and take each one to be a
 
 - The two printed poems have the same lines in opposite order, apart from one capital and a final
   mark on each. That holds in the clean copy and in the draft, where each line has its own number.
-  They're the poem as it stands, after `show`, `quit`, an edit, `mend`, `again`, `undo` or a `drop`
-  that changes a line.
+  They're the poem as it stands, after `show`, `quit`, an edit, `replace`, `mend`, `again`, `undo`
+  or a `drop` that changes a line.
 - In a sound poem, the lines that are chosen for a capital are just the first of a reading and those
   that follow a statement, a full stop or a question mark, whatever phrases you've taught. So they
   are in a broken poem, except that after a question only a refusal is chosen. Any other line keeps
@@ -110,6 +125,10 @@ end of a sentence. They don't look inside a statement, and take each one to be a
   and quotation marks (" “ ”) are straight or curly, even after an edit or an `undo`. One that's
   said again takes the latest typing. Any other difference in punctuation or spelling makes two
   statements, as in "cat's" and "cats'", "we're" and "were", or "Weiß" and "WEISS".
+- `replace` puts NEW into every statement that has OLD, and tidies it, or else changes nothing. Once
+  read, it's refused just if no statement has OLD, or one would stop being plain, match a phrase or
+  repeat another. It never changes a phrase, a statement without OLD, where a line is, who believes
+  it, or whether the poem is sound. Finding OLD and putting NEW in its place are only tested.
 - A phrase of yours affirms, denies, hedges and dangles just as a stock phrase of its kind does, in
   both readings.
 - `teach` adds one phrase and leaves the poem alone. Once read, it's refused just if a phrase or a
@@ -138,6 +157,9 @@ The proofs are about calls that return, so they don't rule out a crash or runnin
   way however its accents are typed, and whatever invisible characters are pasted with it.
 - Reading and tidying a phrase, and which words match it: capitals and the punctuation around words
   are ignored, and straight and curly apostrophes are one. The proofs take that matching as given.
+- Where OLD is found in a statement and how NEW goes in, which is compared with a slow search that
+  tries each place in turn. The proofs take those, and the tidying, as given. The count in the reply
+  to a `replace`, and the reason that it gives for a refusal, are only tested too.
 - That the partner prefers your unused phrases, in writing and after a `drop`, and adds no contrast.
   A model of the phrasebook judges that, and the list from `phrases`, in random sessions.
 - That a statement is one sentence, isn't a question, and doesn't begin or end with a connective.
