@@ -62,7 +62,8 @@ test "$(grep -cE '^  I.* that she has goat number' out)" = 6000
 # A long OLD that nearly matches at every word is no slower, and nor are 200,000 matches.
 {
   long both " she sings"
-  awk 'BEGIN { printf "replace"; for (n = 0; n < 100000; n++) printf " she sings"; print " sh with x" }'
+  awk 'BEGIN { printf "replace"; for (n = 0; n < 100000; n++) printf " she sings" }'
+  echo " sh with x"
   echo "replace SINGS with hums"
 } | "$PROGRAM" > out
 test "$(sed -n 5p out)" = "No statement says that."
