@@ -98,19 +98,24 @@ Nothing is saved. It exits with 1 if the poem is still flagged at the end, and w
 an argument or can't read its input.
 
 ## What's proved
-The proofs run from a command, once it has been read, to the text that's printed in reply. They take
-a poem to mean what the small grammar in src/grammar.stet says that it means. A poem is *sound* if
-each statement is affirmed or denied in each direction as you asked, and both readings end at the
-end of a sentence. They don't look inside a statement, and take each one to be a whole sentence.
+A poem is *sound* if each statement is affirmed or denied in each direction as you asked, and both
+readings end at the end of a sentence. All of the rules below share three limits:
+
+- They start once a command has been read and tidied, and run to the reply that's printed. A line
+  can be refused before that, as a question is.
+- They take a poem to mean what the small grammar in src/grammar.stet says that it means.
+- They don't look inside a statement. So a poem that ends "she sings, and then" counts as sound.
+
+These are proved:
 
 - The two printed poems have the same lines in opposite order, apart from one capital and a final
   mark on each. That holds in the clean copy and in the draft, where each line has its own number.
   They're the poem as it stands, after `show`, `quit`, an edit, `replace`, `mend`, `again`, `undo`
   or a `drop` that changes a line.
-- In a sound poem, the lines that are chosen for a capital are just the first of a reading and those
-  that follow a statement, a full stop or a question mark, whatever phrases you've taught. So they
-  are in a broken poem, except that after a question only a refusal is chosen. Any other line keeps
-  its words as they were stored. Putting the capital on the page is only tested.
+- A line is chosen for a capital just if it begins a reading, or follows a statement, a full stop or
+  a question mark, whatever phrases you've taught. The one exception is in a broken poem, where a
+  line that follows a question is chosen only if it's a refusal. That the printed page has those
+  capitals, and adds no others, is only tested.
 - Adding a statement keeps a sound poem sound. Even in a broken poem, the new statement is right in
   both readings. `mend` makes any poem sound, and so does `again` if there's a statement.
 - The reply to a statement that's taken gives its line number and its sides, and ends with exactly
@@ -119,29 +124,33 @@ end of a sentence. They don't look inside a statement, and take each one to be a
   the phrasebook.
 - Adding, `mend` and `again` lose no statement and make none up, except that a statement that's
   said again replaces itself. Adding and `mend` keep the others in order, and `mend` keeps every run
-  of phrases that works. None of them is refused, except a statement that's in the phrasebook, a
-  `mend` of a sound poem and an `again` with no statements.
+  of phrases that works.
+- A plain statement is refused only if it's in the phrasebook, `mend` only if the poem is sound, and
+  `again` only if there are no statements.
 - No statement is ever in the poem twice, whatever its capitals and whether its apostrophes (' ‘ ’)
   and quotation marks (" “ ”) are straight or curly, even after an edit or an `undo`. One that's
-  said again takes the latest typing. Any other difference in punctuation or spelling makes two
+  said again takes the latest typing. Any other difference that's left after tidying makes two
   statements, as in "cat's" and "cats'", "we're" and "were", or "Weiß" and "WEISS".
-- `replace` puts NEW into every statement that has OLD, and tidies it, or else changes nothing. Once
-  read, it's refused just if no statement has OLD, or one would stop being plain, match a phrase or
-  repeat another. It never changes a phrase, a statement without OLD, where a line is, who believes
-  it, or whether the poem is sound. Finding OLD and putting NEW in its place are only tested.
+- `replace` changes every statement in which OLD is found, or else changes nothing. It's refused
+  just if OLD isn't found, or a statement would stop being plain, match a phrase or repeat another.
+  It never changes a phrase, any other statement, where a line is, who believes it, or whether the
+  poem is sound. Finding OLD, putting NEW in and tidying the result are only tested. A statement's
+  final stop isn't searched, so `replace Mrs. B. with Miss Lee` misses "I would miss Mrs. B."
 - A phrase of yours affirms, denies, hedges and dangles just as a stock phrase of its kind does, in
   both readings.
-- `teach` adds one phrase and leaves the poem alone. Once read, it's refused just if a phrase or a
-  statement matches. `drop` removes one phrase, gives each line that had it another of its kind, and
-  changes no other line. It's refused just if the phrase isn't found or is the last of its kind.
-  Neither changes what a speaker has said, or whether the poem is sound, even if it's broken.
+- `teach` adds one phrase and leaves the poem alone. It's refused just if a phrase or a statement
+  matches it.
+- `drop` removes one phrase, gives each line that had it another of its kind, and changes no other
+  line. It's refused just if the phrase isn't found or is the last of its kind. It never changes
+  what a speaker has said, or whether the poem is sound, even in a broken poem.
 - Every phrase in the poem is in the phrasebook, and no statement matches one that is, even after
   an edit or an `undo`. The phrasebook always has a phrase of each kind.
-- The reply to every command that's obeyed has a flag if, and only if, the poem isn't sound. A line
-  that's refused changes nothing.
+- The reply to every command that's obeyed has a flag if, and only if, the poem isn't sound. That
+  each fault gets a flag of its own is only tested.
+- A line that's refused changes nothing.
 - Each paraphrase has one sentence for each statement, and no others. It says whether the speaker is
   sure, suspects, doubts, denies or makes no sense, going by the phrases alone, even in a broken
-  poem. A speaker who makes sense is tentative just if there's a hedge or a doubt.
+  poem. A speaker who makes sense is tentative just if a hedge or a doubt leads into the statement.
 - `undo` puts back the poem and the phrasebook from before the last change, and so on back to the
   start.
 - Every reply is printed whole, with its flags.
@@ -168,6 +177,7 @@ The proofs are about calls that return, so they don't rule out a crash or runnin
   letter that has one, and that the printed pages have those capitals and no others.
 - Which mark a line gets, the order of a paraphrase's sentences, the wording and line numbers of
   flags and of remarks such as "Both readings hold", and the exit code.
+- That the end of the input prints a clean copy, as `quit` does.
 - That `again` uses as few hinges as it can. Adding keeps the other statements in order, so it may
   need more once you've edited the poem or changed who believes something.
 
