@@ -1,5 +1,80 @@
 # Reviews
 
+## 2027-01-09, at 56ecb39
+This review looked where the one below didn't. It found four small bugs, all in how a statement is
+read, and all seen in the built program.
+
+### Bugs, worst first
+1. **Two sentences are taken as one if the first ends with "Dr." or "Mrs."**
+
+       down I live on Elm Dr. She parks on my lawn
+       up she is kind
+
+   The first line should be refused, as it is with "Elm St." NOTES.md says "After an abbreviation, a
+   new sentence begins at "I" or at a common word with a capital", and makes no exception. It's
+   taken, with no flag and exit code 0, and the admirer says "You will never hear me say / I live on
+   Elm Dr. She parks on my lawn." So she affirms the complaint that she was to deny. "She married a
+   Dr. I married a fool" is taken too. A test does want "It is Dr. He's dog" taken, so a title's
+   exception is deliberate, and the owner may prefer to have it written into NOTES.md.
+2. **Two sentences are taken as one if no space follows an ellipsis.**
+
+       down she sings...Ann weeps
+       up she is kind
+
+   The first line should be refused, as "she sings... Ann weeps" is. NOTES.md says that after an
+   ellipsis a new sentence "begins at any word with a capital". It's taken with no flag, and the
+   admirer says "You will never hear me say / she sings...Ann weeps.", which denies only half. Also
+   taken are "she sings…Children weep", "she sings ...I weep" and "she sings ...She weeps", though
+   "she sings...I weep" is refused.
+3. **Initials and names lose their capital if they only begin like a common word.**
+
+       down she is loud
+       up A&E knows her as a hero
+
+   The line should read "A&E knows her as a hero". NOTES.md says that a first word "loses its capital
+   only if it's a common word", "so that names and initials keep theirs", and "A&E" is no common word.
+   The poem reads "You will never hear me say / a&E knows her as a hero.", and both paraphrases have
+   "a&E". Neither `reword` nor `replace a&e with A&E` puts it right. Other first words become "a/C",
+   "a+", "a1 Plumbing", "in-N-Out" and "an-Mei", and "i9" becomes "I9". Gap 5 below differs, since
+   there the first word really is a common one.
+4. **A few emoji lose the selector that draws them.** `up she is kind‼️` (U+203C U+FE0F) should keep
+   it, since NOTES.md spares "the joiners and selectors after an emoji". The reply has the plain
+   mark "‼" alone. The same happens to "#️⃣" and "🙂‍↔️". This is only cosmetic.
+
+### For the owner to decide
+README.md or NOTES.md allows each of these, and the review below doesn't list them. Worst first.
+
+1. **A final minus is dropped, so one statement can replace another.** After `up her pie gets an A-`
+   and `down her pie gets an A`, the reply is "We had that one", and the poem has just the second.
+   Should a minus that's joined to a single capital be kept?
+2. **A reading can end on a connective that I've taught.** After `teach connective and mind you,` and
+   `both she sings, and mind you`, both poems end "She sings, and mind you.", with no flag. Should a
+   statement's end be checked against my phrases too?
+3. **An ordinary "but" escapes a denial.** "she is loud, but she is kind" is taken, and after a denial
+   its second half can be heard as affirmed. This is a commoner form of gap 3 below.
+4. **A question is taken if another mark follows its question mark.** `up *is she kind?*` gives the
+   paraphrase "I'm sure that *is she kind?*." So it goes with `is she kind?🙂` and `is she "kind?"`.
+   Should these be refused?
+5. **A forgotten side can eat a first word.** `Both of her dogs bark` gives "It so happens that / of
+   her dogs bark.", and only the reply shows it. Should "both of" and "neither of" be queried?
+6. **Ctrl-C loses the poem.** Nothing is saved, and adding a statement doesn't print the poem, so it
+   may never have been shown. Should Ctrl-C print a clean copy, as Ctrl-D does?
+7. **A script can't tell that a line was refused.** With `down she steals. She digs` among piped
+   lines, the poem lacks that statement and the exit code is 0. Should the end of the run say so?
+
+### What was tried
+- 1,000 random sessions of 70 commands through the built program, rich in edits by hand, `teach` and
+  `drop`, with a `show` after each. A separate model judged what each edit did or that it was refused,
+  the words and line numbers of every flag, every capital and mark, the paraphrases, the phrase put
+  in by a `drop`, the number of hinges after `again`, each `undo` and the exit code. It agreed
+  throughout.
+- About 70 awkward statements, set against each rule in NOTES.md on reading one. Phrases taught and
+  dropped with other capitals, curls, dashes and scripts, and a phrase taught as the wrong kind.
+- A real terminal, with Ctrl-C, Ctrl-D in mid-line and an arrow key. Arguments, and a closed input.
+- With 50 statements, 100 of `undo` after 100 of `again` or 500 edits. Also 500 phrases taught to 500
+  statements, 1,000 denials in a row, and statements with 200,000 accents or stops. Each took under
+  1 s, and a 39 MB statement took 9 s.
+
 ## 2027-01-09, at 8a40a6f
 No bug was found. The gaps below were all seen in the built program.
 
