@@ -1442,3 +1442,113 @@ test "replace is parted at its first with, and ignores curls and the typing of a
       """,
   )
 }
+
+test "a name that ends with a stop is replaced at a statement's end too" with scenarios {
+  expect_conversation(
+    """
+      teach denial pigs will fly before I say
+      down Mrs. B. steals my apples
+      up I would miss Mrs. B.
+      replace Mrs. B. with Miss Lee
+      undo
+
+      """,
+    """
+      {greeting}
+      Learned (denial): pigs will fly before I say
+      Added at line 1 (affirmed downward, denied upward): Mrs. B. steals my apples
+      Added at line 3 (denied downward, affirmed upward): I would miss Mrs. B
+      Replaced in 2 lines.
+
+      Read downward, by the complainer:
+        1  Miss Lee steals my apples.
+        2  Pigs will fly before I say
+        3  I would miss Miss Lee.
+
+      Read upward, by the admirer:
+        3  I would miss Miss Lee.
+        2  Pigs will fly before I say
+        1  Miss Lee steals my apples.
+      Undone.
+
+      Read downward, by the complainer:
+        1  Mrs. B. steals my apples.
+        2  Pigs will fly before I say
+        3  I would miss Mrs. B.
+
+      Read upward, by the admirer:
+        3  I would miss Mrs. B.
+        2  Pigs will fly before I say
+        1  Mrs. B. steals my apples.
+
+      Read downward, by the complainer:
+        Mrs. B. steals my apples.
+        Pigs will fly before I say
+        I would miss Mrs. B.
+
+      Read upward, by the admirer:
+        I would miss Mrs. B.
+        Pigs will fly before I say
+        Mrs. B. steals my apples.
+
+      What the complainer has said:
+        I'm sure that Mrs. B. steals my apples.
+        I deny that I would miss Mrs. B.
+
+      What the admirer has said:
+        I'm sure that I would miss Mrs. B.
+        I deny that Mrs. B. steals my apples.
+
+      """,
+  )
+}
+
+test "a statement is searched with one full stop, and no other final mark" with scenarios {
+  expect_conversation(
+    """
+      both she mows at 6 a.m.
+      replace 6 a.m. with dawn
+      replace awn. with ay
+      replace mows. with digs
+      replace dawn! with noon
+      replace dawn... with noon
+      replace dawn. with noon.
+
+      """,
+    """
+      {greeting}
+      Added at line 1 (affirmed downward, affirmed upward): she mows at 6 a.m
+      Replaced in 1 line.
+
+      Read downward, by the complainer:
+        1  She mows at dawn.
+
+      Read upward, by the admirer:
+        1  She mows at dawn.
+      No statement says that.
+      No statement says that.
+      No statement says that.
+      No statement says that.
+      Replaced in 1 line.
+
+      Read downward, by the complainer:
+        1  She mows at noon.
+
+      Read upward, by the admirer:
+        1  She mows at noon.
+
+      Read downward, by the complainer:
+        She mows at noon.
+
+      Read upward, by the admirer:
+        She mows at noon.
+
+      What the complainer has said:
+        I'm sure that she mows at noon.
+
+      What the admirer has said:
+        I'm sure that she mows at noon.
+
+      """,
+  )
+}
