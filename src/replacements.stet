@@ -5,23 +5,36 @@ import ./phrasebooks { Phrasebook }
 import ./poems { Poem }
 import ./statements { Statement, first_repeat, has_no_repeats }
 
+// A statement has OLD if the sentence that the writer sees has it, full stop and all.
+spec fn has_old(statement: Statement, replacement: Replacement) -> Bool {
+  replacement.search.is_in(with_stop(statement.words))
+}
+
+// Tidying took off the final stop, which may have been part of a word, as in "Mrs. B."
+fn with_stop(words: Str) -> Text {
+  claim result.bytes == words.bytes + ".".bytes
+
+  "{words}."
+}
+
 // What a statement should become, or none if it wouldn't be plain. This lets a claim speak of that.
 fn outcome(statement: Statement, replacement: Replacement) -> Statement? {
-  if not replacement.search.is_in(statement.words) { return statement }
+  sentence = with_stop(statement.words)
+  if not replacement.search.is_in(sentence) { return statement }
 
-  typed = replacement.search.replaced(statement.words, replacement.substitute)
+  typed = replacement.search.replaced(sentence, replacement.substitute)
   words = statements.parse_words(typed) catch _ { return none }
   Statement { words, believers: statement.believers }
 }
 
 // Some statement has the words, each that does stays a fair statement, and no two end up the same.
 pub spec fn can_replace(poem: Poem, replacement: Replacement, book: Phrasebook) -> Bool {
-  poem.statements.any(statement => replacement.search.is_in(statement.words))
+  poem.statements.any(statement => has_old(statement, replacement))
     and has_no_repeats(
       poem.statements.map(statement => outcome(statement, replacement) else statement)
     )
     and every statement in poem.statements {
-      if replacement.search.is_in(statement.words) {
+      if has_old(statement, replacement) {
         outcome(statement, replacement) is some(changed) and not book.has_words(changed.words)
       }
     }
@@ -40,7 +53,7 @@ pub spec fn spares_the_rest(before: Poem, replacement: Replacement, after: Poem)
     and is_sound(after) == is_sound(before)
     and every at, statement in before.statements {
       after.statements[at].believers == statement.believers
-        and (replacement.search.is_in(statement.words) or after.statements[at] == statement)
+        and (has_old(statement, replacement) or after.statements[at] == statement)
     }
 }
 
@@ -64,7 +77,7 @@ pub fn apply(edit poem: Poem, replacement: Replacement, book: Phrasebook) -> Int
     invariant changed.size == at
     invariant every done in 0..at {
       outcome(poem.statements[done], replacement) == changed[done]
-        and (if replacement.search.is_in(poem.statements[done].words) {
+        and (if has_old(poem.statements[done], replacement) {
           not book.has_words(changed[done].words)
         })
     }

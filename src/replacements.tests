@@ -97,3 +97,18 @@ test "a statement can become what another was, if that one changes too" {
   expect session.answer("replace cat with old cat").lines[0] == "Replaced in 2 lines."
   expect session.words() == ["her old cat purrs", "her old old cat purrs"]
 }
+
+test "replacing any words that are copied from a printed line is the same as retyping it" {
+  ending = each("Mrs. B.", "6 a.m.", "Elm St.", "No. 9", "my apples!", "(the U.S.)", "“Rex”…")
+  var before = after(["both she likes {ending}"])
+  printed = before.answer("quit").lines[2].words().list()
+  for start in 0..printed.size {
+    for end in start + 1..=printed.size {
+      var replaced = copy before, retyped = copy before
+      reply = replaced.answer("replace {printed[start..end].join(" ")} with Zed")
+      _ = retyped.answer("reword 1 {printed[..start].join(" ")} Zed {printed[end..].join(" ")}")
+      expect reply.lines[0] != "No statement says that."
+      expect replaced.poem == retyped.poem
+    }
+  }
+}
