@@ -22,8 +22,8 @@ None.
 12. In a poem with no flags, every sentence begins with a capital, if it begins with a letter that
     has one, whatever phrases I've taught.
 13. The partner never adds a capital in the middle of a sentence.
-14. A `replace` changes every statement that has OLD, or is refused with a reason and changes
-    nothing.
+14. A `replace` changes every statement that has OLD, even at its end, or is refused with a reason
+    and changes nothing.
 15. A `replace` never changes a phrase, or a statement that doesn't have OLD.
 
 ## Other rules
@@ -93,8 +93,9 @@ None.
   capitals. If there's none, or a side is empty or invisible, the reply says how to write it.
 - OLD is looked for in statements alone, ignoring capitals, curls and the typing of accents, just as
   when one is said again. There must be no letter or digit just before or after it, and an accent or
-  a vowel sign is part of its letter. Other punctuation counts, so "apples." isn't found at the end
-  of a statement, which has lost its stop.
+  a vowel sign is part of its letter. Other punctuation counts.
+- Each statement is searched as though it ended with one full stop, whatever it was typed with. So
+  "Mrs. B." and "apples." are found at its end, but "apples!" and "apples..." aren't.
 - NEW goes in as typed wherever OLD is found, from left to right, and isn't searched again. The
   statement is then tidied as usual, and keeps its line and who believes it.
 - The reply to a `replace` counts the lines that had OLD, even one that comes out as it was. The

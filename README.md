@@ -64,8 +64,9 @@ and "Pretend? / I will not." the other.
     replace dog with goat
 
 OLD is found in any capitals, but only as whole words, so "cat" is found in "cat's" and not in
-"catches". Phrases are left alone, even your own. NEW goes in as you typed it, so leave off a final
-full stop. Nothing else is adjusted: "a dog" can become "a owl".
+"catches". Each statement is searched as though it ended with one full stop, so "Mrs. B." and
+"6 a.m." are found at its end too. Phrases are left alone, even your own. NEW goes in as you typed
+it, so leave off a final full stop. Nothing else is adjusted: "a dog" can become "a owl".
 
 If any statement would stop being plain, match a phrase or repeat another, none is changed, and the
 reply says where:
@@ -131,11 +132,11 @@ These are proved:
   and quotation marks (" “ ”) are straight or curly, even after an edit or an `undo`. One that's
   said again takes the latest typing. Any other difference that's left after tidying makes two
   statements, as in "cat's" and "cats'", "we're" and "were", or "Weiß" and "WEISS".
-- `replace` changes every statement in which OLD is found, or else changes nothing. It's refused
-  just if OLD isn't found, or a statement would stop being plain, match a phrase or repeat another.
-  It never changes a phrase, any other statement, where a line is, who believes it, or whether the
-  poem is sound. Finding OLD, putting NEW in and tidying the result are only tested. A statement's
-  final stop isn't searched, so `replace Mrs. B. with Miss Lee` misses "I would miss Mrs. B."
+- `replace` searches each statement with one full stop after it, and changes every one in which OLD
+  is found, or else changes nothing. It's refused just if OLD isn't found, or a statement would stop
+  being plain, match a phrase or repeat another. It never changes a phrase, any other statement,
+  where a line is, who believes it, or whether the poem is sound. Finding OLD, putting NEW in and
+  tidying the result are only tested.
 - A phrase of yours affirms, denies, hedges and dangles just as a stock phrase of its kind does, in
   both readings.
 - `teach` adds one phrase and leaves the poem alone. It's refused just if a phrase or a statement

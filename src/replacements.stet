@@ -69,7 +69,7 @@ pub fn apply(edit poem: Poem, replacement: Replacement, book: Phrasebook) -> Int
   claim spares_the_rest(old poem, replacement, poem)
   claim if (old poem).fits(book) { poem.fits(book) }
 
-  count = poem.statements.count(statement => replacement.search.is_in(statement.words))
+  count = poem.statements.count(statement => replacement.search.is_in(with_stop(statement.words)))
   if count == 0 { fail Objection { message: "No statement says that." } }
 
   var changed = List<Statement>()
@@ -103,9 +103,10 @@ pub fn apply(edit poem: Poem, replacement: Replacement, book: Phrasebook) -> Int
 
 // A changed statement is tidied, or refused, just as if it had been typed.
 fn new_words(words: Str, replacement: Replacement, book: Phrasebook) -> Text {
-  if not replacement.search.is_in(words) { return words }
+  sentence = with_stop(words)
+  if not replacement.search.is_in(sentence) { return words }
 
-  typed = replacement.search.replaced(words, replacement.substitute)
+  typed = replacement.search.replaced(sentence, replacement.substitute)
   tidied = commands.parse_statement_words(typed, book)
   commands.refuse_if_phrase(tidied, book)
   tidied

@@ -36,7 +36,8 @@ test "OLD is found however it's spaced or pasted, but its punctuation counts" {
   expect words_after("she & I row", "replace & with and") == "she and I row"
 
   var session = after(["both she steals apples."])
-  session.expect_refused("replace {each("apples.", "\u{1b}")} with x", "No statement says that.")
+  sought = each("apples!", "steals.", "\u{1b}")
+  session.expect_refused("replace {sought} with x", "No statement says that.")
 }
 
 test "NEW goes in as it was typed, and then the whole statement is tidied" {
