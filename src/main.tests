@@ -1552,3 +1552,51 @@ test "a statement is searched with one full stop, and no other final mark" with 
       """,
   )
 }
+
+test "an ellipsis can end a sentence with no space after it" with scenarios {
+  expect_conversation(
+    """
+      down she sings...Ann weeps
+      down she sings…Children weep
+      up she sings ...I weep
+      up she got an A...She wept
+      teach denial never...Pigs will fly before I say
+      both She is...unusual
+      reword 1 she sings …She weeps
+      replace unusual with Ann
+      reword 1 Dr. He's dog barks
+
+      """,
+    """
+      {greeting}
+      One sentence at a time, please: a denial only reaches the first. If that is just one, leave out the stop in its middle.
+      One sentence at a time, please: a denial only reaches the first. If that is just one, leave out the stop in its middle.
+      One sentence at a time, please: a denial only reaches the first. If that is just one, leave out the stop in its middle.
+      One sentence at a time, please: a denial only reaches the first. If that is just one, leave out the stop in its middle.
+      One sentence at a time, please: a denial only reaches the first. If that is just one, leave out the stop in its middle.
+      Added at line 1 (affirmed downward, affirmed upward): she is...unusual
+      One sentence at a time, please: a denial only reaches the first. If that is just one, leave out the stop in its middle.
+      I can't change line 1. One sentence at a time, please: a denial only reaches the first. If that is just one, leave out the stop in its middle.
+      Both readings hold.
+
+      Read downward, by the complainer:
+        1  Dr. He's dog barks.
+
+      Read upward, by the admirer:
+        1  Dr. He's dog barks.
+
+      Read downward, by the complainer:
+        Dr. He's dog barks.
+
+      Read upward, by the admirer:
+        Dr. He's dog barks.
+
+      What the complainer has said:
+        I'm sure that Dr. He's dog barks.
+
+      What the admirer has said:
+        I'm sure that Dr. He's dog barks.
+
+      """,
+  )
+}
