@@ -16,6 +16,11 @@ fn is_taken(words: Str) -> Bool {
   session.poem != before
 }
 
+fn is_learned(words: Str) -> Bool {
+  var session = Session()
+  session.answer("teach denial {words}").lines[0].starts_with("Learned")
+}
+
 // Each is one sentence. They end in different ways, and some have a stop inside.
 const sentences: List<Text> = [
   "She sings",
@@ -66,6 +71,57 @@ test "two sentences are refused, however the first one ends" {
 test "two sentences are refused with no space between them" {
   first = each("She sings", "She can't", "She lives at No. 19", "She owes me $3.50")
   expect not is_taken(first + each(stops) + each("She bakes", "It's a shame", "I weep"))
+}
+
+// Whether some words are taken with an ellipsis between them, which no spacing of it may change.
+fn is_taken_around_ellipsis(before: Str, after: Str) -> Bool {
+  verdict = is_taken("{before}... {after}")
+  for ellipsis in ["...", "…"] {
+    for spaced in [
+      "{ellipsis}",
+      " {ellipsis}",
+      "{ellipsis} ",
+      " {ellipsis} ",
+      "\t{ellipsis}\u{a0} ",
+    ] {
+      words = "{before}{spaced}{after}"
+      expect is_taken(words) == verdict
+      expect is_learned(words) == verdict
+    }
+  }
+
+  verdict
+}
+
+test "an ellipsis ends a sentence just if the next word has a capital, however it's spaced" {
+  before = each(sentences + ["I", "She is kind,", "She is...odd", "She says “hush”"])
+  (opening, closing) = each(enclosures)
+  for after in ["Ann weeps", "I weep", "She bakes", "Éloïse digs", "J. Lee digs"] {
+    expect not is_taken_around_ellipsis(before, "{opening}{after}{closing}")
+  }
+
+  for after in ["unusual", "9 cats yowl", "LOUDLY", "...oddly"] {
+    expect is_taken_around_ellipsis(before, "{opening}{after}{closing}")
+  }
+}
+
+test "so it does after an abbreviation, or at the end of a quotation" {
+  (before, closing) =
+    each(("she mows at 6 a.m.", ""), ("I miss Mrs. B.", ""), (`she says "hm`, `"`))
+  expect not is_taken_around_ellipsis(before, "{closing} Ann weeps".trim())
+  expect is_taken_around_ellipsis(before, "{closing} at dawn".trim())
+}
+
+test "an ellipsis doesn't hide the stop before it" {
+  expect not is_taken_around_ellipsis("she sings{each("!", "?")}", each("we weep", "Ann weeps"))
+}
+
+test "a statement can quote a question after an ellipsis" {
+  expect is_taken("she asks{each("...", " ...", "... ", " … ")}“why?”")
+}
+
+test "an ellipsis before the first word or after the last isn't given a space" {
+  expect is_taken(each("...Ann weeps", "“…Ann weeps”", "*she sings!...*"))
 }
 
 test "a plain stop ends a sentence, whatever follows it" {
