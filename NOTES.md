@@ -25,6 +25,7 @@ None.
 14. A `replace` changes every statement that has OLD, even at its end, or is refused with a reason
     and changes nothing.
 15. A `replace` never changes a phrase, or a statement that doesn't have OLD.
+16. The spaces beside an ellipsis between two words never decide whether it ends a sentence.
 
 ## Other rules
 - The phrasebook has the stock phrases and those that I've taught, less any that I've dropped. An
@@ -75,6 +76,9 @@ None.
 - After an abbreviation, a new sentence begins at "I" or at a common word with a capital, such as
   "She". After a quoted stop or an ellipsis, it begins at any word with a capital. So "at 6 a.m. I
   hear her" is refused, unless it has a comma.
+- Between two words, an ellipsis ("..." or "…") is judged as if one space followed it and none came
+  before. So "she sings...Ann weeps" is refused, and "she is...unusual" is taken. Two in a row count
+  as one, and a mark that closes a quotation stays with the ellipsis before it.
 - There are no warnings for doubtful statements. Each is taken or refused, by its punctuation and
   some short lists of words, and that errs both ways.
   - These are taken with no flag, though a reading may dangle or a denial reach only half:

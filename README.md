@@ -172,7 +172,8 @@ The proofs are about calls that return, so they don't rule out a crash or runnin
   to a `replace`, and the reason that it gives for a refusal, are only tested too.
 - That the partner prefers your unused phrases, in writing and after a `drop`, and adds no contrast.
   A model of the phrasebook judges that, and the list from `phrases`, in random sessions.
-- That a statement is one sentence, isn't a question, and doesn't begin or end with a connective.
+- That a statement is one sentence, however an ellipsis in it is spaced, and that it isn't a
+  question, and doesn't begin or end with a connective.
 - That an edit by hand does just what it says, and which edits are refused.
 - That a line that's chosen for a capital has it on its first letter, which is tried for every
   letter that has one, and that the printed pages have those capitals and no others.

@@ -17,6 +17,8 @@ fn is_stop(c: Char) -> Bool { c is '.' | '!' | '?' | '…' }
 fn is_opening_mark(c: Char) -> Bool { c is '"' | '\'' | '“' | '‘' | '«' | '(' | '[' }
 fn is_closer(c: Char) -> Bool { c is '"' | '\'' | '”' | '’' | '»' | ')' | ']' }
 
+pub fn is_space_or_mark(c: Char) -> Bool { c.is_space() or unicode.is_punctuation_or_symbol(c) }
+
 fn is_letter_or_accent(c: Char) -> Bool {
   unicode.is_letter(c) or unicode.category(c) is :nonspacing_mark
 }
@@ -36,15 +38,43 @@ pub fn is_capitalized(letters: Str) -> Bool {
   unicode.is_upper(first) and (letters.char_count() == 1 or letters != unicode.upper(letters))
 }
 
+// Writes each ellipsis between two words as "... ", so that its own spaces can't decide anything.
+fn with_ellipses_spaced(text: Str) -> Text {
+  (opening, rest) = unicode.split_prefix_where(text, is_space_or_mark)
+  (middle, ending) = unicode.split_suffix_where(rest, is_space_or_mark)
+  var spaced = ""
+  for part in middle.replace("...", "…").split_text("…") {
+    if part.is_blank() { continue }
+    if not spaced.is_empty() {
+      spaced.add(if closes_pause(part.trim()) { "..." } else { "... " })
+    }
+
+    spaced.add(part.trim())
+  }
+
+  "{opening}{spaced}{ending}"
+}
+
+expect with_ellipses_spaced(`...a …b... ...c..."d ... " e...`) == `...a... b... c... "d..." e...`
+
+// Whether a text begins with marks that belong to the ellipsis before it, as in: "wait...!" she
+// said
+fn closes_pause(text: Str) -> Bool {
+  marks = text.cut(' ').0.char_list()
+  marks is [first, ..] and (is_stop(first) or is_closer(first)) and marks.all(is_space_or_mark)
+}
+
 // As in (is she kind?), but not: she asks "why?"
-pub fn is_question(text: Str) -> Bool {
+pub fn is_question(typed: Str) -> Bool {
+  text = with_ellipses_spaced(typed)
   ending = unicode.split_suffix_where(text, c => is_stop(c) or is_closer(c)).1
   has_quotation = text.cut(' ').1 is some(rest)
     and unicode.words(rest).any(word => word.char_list() is [first, ..] and is_opening_mark(first))
   text.ends_with("?") or (ending.has('?') and not has_quotation)
 }
 
-pub fn has_several(text: Str) -> Bool {
+pub fn has_several(typed: Str) -> Bool {
+  text = with_ellipses_spaced(typed)
   if text.cut(';').1 is some(rest) and not bare_words(rest).is_empty() { return true }
 
   words = unicode.words(text)
@@ -61,8 +91,9 @@ fn ends_sentence(word: Str, next: Str) -> Bool {
   if stops.is_empty() { return false }
 
   // A sentence can go on after a quotation or a pause: she shouts "Stop!" at my cat
-  if not closers.is_empty() or stops is "..." | "…" { return is_capitalized(split_opener(next).0) }
-  if not stops.ends_with(".") { return true }
+  has_capital = is_capitalized(split_opener(next).0)
+  if not closers.is_empty() or stops is "..." | "…" { return has_capital }
+  if not stops.ends_with(".") or (stops.ends_with("...") and has_capital) { return true }
 
   stem = unicode.lower(without_opening_marks(marked))
   is_house_number = stem == "no" and next.get(0) is some(first) and first.is_digit()

@@ -1,7 +1,7 @@
 // The writer's plain statements, and who believes them.
 import unicode
 import ./phrases { Mark, Stock, bare_words }
-import ./sentences
+import ./sentences { is_space_or_mark }
 
 // The complainer reads downward, and the admirer reads upward.
 pub type Direction = downward | upward
@@ -214,8 +214,6 @@ fn is_hyphen(c: Char) -> Bool { c is '-' | '‐' | '‑' }
 fn is_dash(c: Char) -> Bool {
   unicode.category(c) is :dash_punctuation and not is_hyphen(c)
 }
-
-fn is_space_or_mark(c: Char) -> Bool { c.is_space() or unicode.is_punctuation_or_symbol(c) }
 
 // The spaces and marks between the last two words.
 fn joint_before_last_word(words: Str) -> Str {
