@@ -1600,3 +1600,107 @@ test "an ellipsis can end a sentence with no space after it" with scenarios {
       """,
   )
 }
+
+test "a grade keeps its minus, so it's another statement" with scenarios {
+  expect_conversation(
+    """
+      teach denial pigs will fly before I say
+      down her pie gets an A
+      up her pie gets an A-
+      up her pie gets an a-!
+
+      """,
+    """
+      {greeting}
+      Learned (denial): pigs will fly before I say
+      Added at line 1 (affirmed downward, denied upward): her pie gets an A
+      Added at line 3 (denied downward, affirmed upward): her pie gets an A-
+      We had that one. It's now at line 3 (denied downward, affirmed upward): her pie gets an a-
+
+      Read downward, by the complainer:
+        Her pie gets an A.
+        Pigs will fly before I say
+        her pie gets an a-.
+
+      Read upward, by the admirer:
+        Her pie gets an a-.
+        Pigs will fly before I say
+        her pie gets an A.
+
+      What the complainer has said:
+        I'm sure that her pie gets an A.
+        I deny that her pie gets an a-.
+
+      What the admirer has said:
+        I'm sure that her pie gets an a-.
+        I deny that her pie gets an A.
+
+      """,
+  )
+}
+
+test "any other final hyphen is dropped" with scenarios {
+  expect_conversation(
+    """
+      both she gets a C--
+      reword 1 she gets a D -
+      reword 1 she sings-
+      reword 1 she can't-
+      reword 1 she gets a C-.
+      replace C-. with B-
+
+      """,
+    """
+      {greeting}
+      Added at line 1 (affirmed downward, affirmed upward): she gets a C
+      Both readings hold.
+
+      Read downward, by the complainer:
+        1  She gets a D.
+
+      Read upward, by the admirer:
+        1  She gets a D.
+      Both readings hold.
+
+      Read downward, by the complainer:
+        1  She sings.
+
+      Read upward, by the admirer:
+        1  She sings.
+      Both readings hold.
+
+      Read downward, by the complainer:
+        1  She can't.
+
+      Read upward, by the admirer:
+        1  She can't.
+      Both readings hold.
+
+      Read downward, by the complainer:
+        1  She gets a C-.
+
+      Read upward, by the admirer:
+        1  She gets a C-.
+      Replaced in 1 line.
+
+      Read downward, by the complainer:
+        1  She gets a B-.
+
+      Read upward, by the admirer:
+        1  She gets a B-.
+
+      Read downward, by the complainer:
+        She gets a B-.
+
+      Read upward, by the admirer:
+        She gets a B-.
+
+      What the complainer has said:
+        I'm sure that she gets a B-.
+
+      What the admirer has said:
+        I'm sure that she gets a B-.
+
+      """,
+  )
+}
