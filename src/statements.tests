@@ -85,6 +85,46 @@ test "an opening initial or abbreviation stays as it was typed, whatever its let
   expect parse_words("{letter}.J. Lee sings") == "{letter}.J. Lee sings"
 }
 
+// Every run of up to three of these.
+fn short_runs(pieces: [Str]) -> List<Text> {
+  var runs: List<Text> = [""]
+  for _ in 0..3 {
+    runs = [""] + runs.flat_map(run => pieces.map(piece => "{run}{piece}"))
+  }
+
+  runs
+}
+
+fn endings() -> List<Text> {
+  short_runs([" ", ".", "!", ",", ";", ":", "…", "-", "–", "—"])
+}
+
+// A statement and a phrase are tidied alike, and tidying them again changes nothing.
+fn expect_tidied(typed: Str, tidy: Str) {
+  for words in [typed, tidy] {
+    expect parse_words(words) == tidy
+    expect parse_phrase(words).0 == tidy
+  }
+}
+
+test "a last word of one letter keeps a single hyphen, and loses any other final marks" {
+  grade = "she gets {each("an A", "a c", "an É", "a β")}"
+  for ending in endings() {
+    has_minus = ending.get(0) == '-' and ending.get(1) != '-'
+    expect_tidied(grade + ending, if has_minus { "{grade}-" } else { grade })
+  }
+}
+
+test "any other last word loses them all" {
+  words = each("she sings", "she can't", "she gets a 9", "she gets an A+", "she gets a B/C", "C")
+  for ending in endings() { expect_tidied(words + ending, words) }
+}
+
+test "a phrase has its mark after a minus" {
+  expect parse_phrase("I give it a B-,") == ("I give it a B-", ",")
+  expect parse_phrase("I give it a B-?") == ("I give it a B-", "")
+}
+
 test "tidy words stay as they are" (typed: Text) {
   words = parse_words(typed) catch _ { return }
   expect parse_words(words) == words
