@@ -88,8 +88,11 @@ None.
     "Sgt. Pepper is her dog" and "at 6 a.m. I hear her".
 - Invisible characters are dropped from a statement, except for the joiners and selectors after an
   emoji, a digit or a letter that isn't Latin.
-- A statement's final punctuation is dropped, even the minus of "C-". Its first word loses its
-  capital only if it's a common word such as "She" or "The", so that names and initials keep theirs.
+- A statement's final punctuation is dropped, except for the minus of a grade, which README.md
+  defines. So "her pie gets an A-" and "her pie gets an A" are two statements. A phrase keeps its
+  minus too, but is matched without it.
+- A first word loses its capital only if it's a common word such as "She" or "The", so that names
+  and initials keep theirs.
 - Saying a statement again, in any capitals, with straight or curly marks and however its accents
   are typed, replaces it and who believes it. It's printed as it was last typed. A `reword` that
   would repeat another line's statement is refused.

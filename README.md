@@ -94,6 +94,14 @@ The partner can't know what your phrase means, so it trusts the kind. If you tea
 denial, it's used and paraphrased as a denial, and nothing is flagged. Nor does it look for your
 phrases inside a statement: "and mind you" is then refused, but "she sings, and mind you" is taken.
 
+### Guesses about your words
+These go by spelling alone, wherever you add, `reword`, `replace` or `teach`.
+
+- **A grade keeps its minus.** Final punctuation is dropped, but a single hyphen stays if it's
+  joined to a last word of one letter, in either case, with a space before it: "Her pie gets an A-."
+  It still goes from "a C--", "a C -", "an AA-" and "a B/C-", as does a dash, in "an A–". And it
+  stays where it's no minus, as in "so do I-".
+
 ### Ending
 Nothing is saved. It exits with 1 if the poem is still flagged at the end, and with 2 if it's given
 an argument or can't read its input.

@@ -113,7 +113,7 @@ const conjunctions: List<Text> = [
 // Tidies what the writer typed into a statement's words.
 pub fn parse_words(typed: Str) -> Text {
   spaced = printable(typed)
-  words = unicode.split_suffix_where(spaced, is_final_mark).0
+  words = without_ending(spaced, is_final_mark)
   bare = bare_words(words)
   [first, ..] = bare else fail NotPlain.no_words
   if sentences.is_question(words) { fail NotPlain.question }
@@ -128,7 +128,7 @@ pub fn parse_words(typed: Str) -> Text {
 // Tidies a phrase in the same way, and returns its words and its mark. It needn't be a sentence.
 pub fn parse_phrase(typed: Str) -> (Text, Mark) {
   spaced = printable(typed)
-  words = unicode.split_suffix_where(spaced, c => is_final_mark(c) or c == '?').0
+  words = without_ending(spaced, c => is_final_mark(c) or c == '?')
   if bare_words(words).is_empty() { fail NotPlain.no_words }
   if sentences.has_several(words) { fail NotPlain.several_sentences }
 
@@ -171,6 +171,15 @@ fn can_shape(invisible: Char, base: Char) -> Bool {
 
 fn is_final_mark(c: Char) -> Bool { " .!,;:…-–—".char_list().has(c) }
 
+// Takes off the final marks, except for the minus of a grade, as in "she gets an A-".
+fn without_ending(text: Str, is_ending: fn(Char) -> Bool) -> Str {
+  (words, ending) = unicode.split_suffix_where(text, is_ending)
+  is_grade = words.cut_last(' ').1 is some(last)
+    and last.char_list() is [letter]
+    and unicode.is_letter(letter)
+  if is_grade and opens_with_one_hyphen(ending) { text[..words.size + 1] } else { words }
+}
+
 // As in "Besides, she sings", but not "Besides the cat, she has a dog".
 fn opens_with_connective(words: Str) -> Bool {
   opening =
@@ -210,6 +219,10 @@ fn hangs_on_so_or_yet(words: Str, bare: [Text]) -> Bool {
 }
 
 fn is_hyphen(c: Char) -> Bool { c is '-' | '‐' | '‑' }
+
+fn opens_with_one_hyphen(text: Str) -> Bool {
+  unicode.split_prefix_where(text, is_hyphen).0.char_count() == 1
+}
 
 fn is_dash(c: Char) -> Bool {
   unicode.category(c) is :dash_punctuation and not is_hyphen(c)
