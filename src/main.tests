@@ -1704,3 +1704,49 @@ test "any other final hyphen is dropped" with scenarios {
       """,
   )
 }
+
+test "replace leaves a contraction whole" with scenarios {
+  expect_conversation(
+    """
+      both I don't trust Don with Don's saw
+      replace Don with Ron
+      replace t with x
+      replace don't with CAN’T
+      replace can with could
+
+      """,
+    """
+      {greeting}
+      Added at line 1 (affirmed downward, affirmed upward): I don't trust Don with Don's saw
+      Replaced in 1 line.
+
+      Read downward, by the complainer:
+        1  I don't trust Ron with Ron's saw.
+
+      Read upward, by the admirer:
+        1  I don't trust Ron with Ron's saw.
+      No statement says that.
+      Replaced in 1 line.
+
+      Read downward, by the complainer:
+        1  I CAN’T trust Ron with Ron's saw.
+
+      Read upward, by the admirer:
+        1  I CAN’T trust Ron with Ron's saw.
+      No statement says that.
+
+      Read downward, by the complainer:
+        I CAN’T trust Ron with Ron's saw.
+
+      Read upward, by the admirer:
+        I CAN’T trust Ron with Ron's saw.
+
+      What the complainer has said:
+        I'm sure that I CAN’T trust Ron with Ron's saw.
+
+      What the admirer has said:
+        I'm sure that I CAN’T trust Ron with Ron's saw.
+
+      """,
+  )
+}
