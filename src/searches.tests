@@ -36,18 +36,29 @@ table Glyph | typed: Str | plain: Str | is_letter_or_digit: Bool {
   e         | "e"        | "e"        | true
   acute     | "é"        | "é"        | true
   big_acute | "É"        | "é"        | true
+  n         | "n"        | "n"        | true
+  big_n     | "N"        | "n"        | true
+  t         | "t"        | "t"        | true
+  big_t     | "T"        | "t"        | true
   nine      | "9"        | "9"        | true
   space     | " "        | " "        | false
   straight  | "'"        | "'"        | false
   curly     | "’"        | "'"        | false
+  turned    | "‘"        | "'"        | false
 }
 
 fn typed_out(glyphs: [Glyph]) -> Text { glyphs.map(glyph => glyph.typed).join("") }
 
+fn counts_as_letter(text: [Glyph], at: Int) -> Bool {
+  glyph = text.get(at) else return false
+  glyph.is_letter_or_digit
+    or (glyph.plain == "'" and text.get(at - 1)?.plain == "n" and text.get(at + 1)?.plain == "t")
+}
+
 fn stands_at(sought: [Glyph], text: [Glyph], at: Int) -> Bool {
   text[at..].first_items(sought.size).map(glyph => glyph.plain) == sought.map(glyph => glyph.plain)
-    and text.get(at - 1)?.is_letter_or_digit != true
-    and text.get(at + sought.size)?.is_letter_or_digit != true
+    and not counts_as_letter(text, at - 1)
+    and not counts_as_letter(text, at + sought.size)
 }
 
 fn expect_as_modeled(sought: [Glyph], text: [Glyph]) {
@@ -72,8 +83,9 @@ test "a search agrees with trying each place in turn" (
 }
 
 test "it agrees for every piece of every short text" {
-  for number in 0..10_000 {
-    text = "{number.zero_pad(4)}".bytes.map(digit => Glyph.all[digit - '0'])
+  base = Glyph.all.size
+  for number in 0..base.pow(4) {
+    text = List.filled_by(4, place => Glyph.all[number / base.pow(place) % base])
     for start in 0..text.size {
       for end in start + 1..=text.size { expect_as_modeled(text[start..end], text) }
     }
