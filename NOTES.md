@@ -100,7 +100,8 @@ None.
   capitals. If there's none, or a side is empty or invisible, the reply says how to write it.
 - OLD is looked for in statements alone, ignoring capitals, curls and the typing of accents, just as
   when one is said again. There must be no letter or digit just before or after it, and an accent or
-  a vowel sign is part of its letter. Other punctuation counts.
+  a vowel sign is part of its letter. An apostrophe between an "n" and a "t" counts as a letter.
+  Other punctuation has to match.
 - Each statement is searched as though it ended with one full stop, whatever it was typed with. So
   "Mrs. B." and "apples." are found at its end, but "apples!" and "apples..." aren't.
 - NEW goes in as typed wherever OLD is found, from left to right, and isn't searched again. The

@@ -101,6 +101,9 @@ These go by spelling alone, wherever you add, `reword`, `replace` or `teach`.
   joined to a last word of one letter, in either case, with a space before it: "Her pie gets an A-."
   It still goes from "a C--", "a C -", "an AA-" and "a B/C-", as does a dash, in "an A–". And it
   stays where it's no minus, as in "so do I-".
+- **`replace` leaves "n't" whole.** An apostrophe between an "n" and a "t" counts as a letter, so
+  "Don" is found in "Don's" and not in "don't". No other contraction is spared: "I" is found in
+  "I'm", and "we" in "we'll". And `replace does with did` leaves "doesn't" as it is.
 
 ### Ending
 Nothing is saved. It exits with 1 if the poem is still flagged at the end, and with 2 if it's given

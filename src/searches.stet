@@ -46,10 +46,13 @@ fn with_edges_marked(text: Str) -> Text {
   }
 
   marked.push(closing)
-  marked
+
+  // The apostrophe of "n't" counts as a letter, so "can" isn't found in "can't".
+  marked.replace("n{closing}'{opening}t", "n't")
 }
 
 expect with_edges_marked("Cat’s") == "BcatE'BsE"
+expect with_edges_marked("CAN’T") == "Bcan'tE"
 
 // This includes the vowel signs of scripts such as Devanagari.
 fn is_accent(c: Char) -> Bool {
