@@ -1750,3 +1750,196 @@ test "replace leaves a contraction whole" with scenarios {
       """,
   )
 }
+
+test "a name that only begins like a common word keeps its capital" with scenarios {
+  expect_conversation(
+    """
+      teach denial pigs will fly before I say
+      down she is loud
+      up A&E knows her as a hero
+
+      """,
+    """
+      {greeting}
+      Learned (denial): pigs will fly before I say
+      Added at line 1 (affirmed downward, denied upward): she is loud
+      Added at line 3 (denied downward, affirmed upward): A&E knows her as a hero
+
+      Read downward, by the complainer:
+        She is loud.
+        Pigs will fly before I say
+        A&E knows her as a hero.
+
+      Read upward, by the admirer:
+        A&E knows her as a hero.
+        Pigs will fly before I say
+        she is loud.
+
+      What the complainer has said:
+        I'm sure that she is loud.
+        I deny that A&E knows her as a hero.
+
+      What the admirer has said:
+        I'm sure that A&E knows her as a hero.
+        I deny that she is loud.
+
+      """,
+  )
+}
+
+test "what follows a first word's opening letters decides whether it stays as typed"
+    with scenarios {
+  expect_conversation(
+    """
+      teach denial pigs will fly before I say
+      down she is loud
+      up she is kind
+      reword 3 A/C is her gift
+      reword 3 A+ is her grade
+      reword 3 A1 Plumbing loves her
+      reword 3 An-Mei loves her
+      reword 3 No-one is kinder
+      reword 3 i9 chips are her gift
+      reword 3 She's kind
+      reword 3 She, alas, is kind
+      reword 3 She--alas--is kind
+      reword 3 i'm fond of her
+
+      """,
+    """
+      {greeting}
+      Learned (denial): pigs will fly before I say
+      Added at line 1 (affirmed downward, denied upward): she is loud
+      Added at line 3 (denied downward, affirmed upward): she is kind
+      Both readings hold.
+
+      Read downward, by the complainer:
+        1  She is loud.
+        2  Pigs will fly before I say
+        3  A/C is her gift.
+
+      Read upward, by the admirer:
+        3  A/C is her gift.
+        2  Pigs will fly before I say
+        1  she is loud.
+      Both readings hold.
+
+      Read downward, by the complainer:
+        1  She is loud.
+        2  Pigs will fly before I say
+        3  A+ is her grade.
+
+      Read upward, by the admirer:
+        3  A+ is her grade.
+        2  Pigs will fly before I say
+        1  she is loud.
+      Both readings hold.
+
+      Read downward, by the complainer:
+        1  She is loud.
+        2  Pigs will fly before I say
+        3  A1 Plumbing loves her.
+
+      Read upward, by the admirer:
+        3  A1 Plumbing loves her.
+        2  Pigs will fly before I say
+        1  she is loud.
+      Both readings hold.
+
+      Read downward, by the complainer:
+        1  She is loud.
+        2  Pigs will fly before I say
+        3  An-Mei loves her.
+
+      Read upward, by the admirer:
+        3  An-Mei loves her.
+        2  Pigs will fly before I say
+        1  she is loud.
+      Both readings hold.
+
+      Read downward, by the complainer:
+        1  She is loud.
+        2  Pigs will fly before I say
+        3  No-one is kinder.
+
+      Read upward, by the admirer:
+        3  No-one is kinder.
+        2  Pigs will fly before I say
+        1  she is loud.
+      Both readings hold.
+
+      Read downward, by the complainer:
+        1  She is loud.
+        2  Pigs will fly before I say
+        3  i9 chips are her gift.
+
+      Read upward, by the admirer:
+        3  I9 chips are her gift.
+        2  Pigs will fly before I say
+        1  she is loud.
+      Both readings hold.
+
+      Read downward, by the complainer:
+        1  She is loud.
+        2  Pigs will fly before I say
+        3  she's kind.
+
+      Read upward, by the admirer:
+        3  She's kind.
+        2  Pigs will fly before I say
+        1  she is loud.
+      Both readings hold.
+
+      Read downward, by the complainer:
+        1  She is loud.
+        2  Pigs will fly before I say
+        3  she, alas, is kind.
+
+      Read upward, by the admirer:
+        3  She, alas, is kind.
+        2  Pigs will fly before I say
+        1  she is loud.
+      Both readings hold.
+
+      Read downward, by the complainer:
+        1  She is loud.
+        2  Pigs will fly before I say
+        3  she--alas--is kind.
+
+      Read upward, by the admirer:
+        3  She--alas--is kind.
+        2  Pigs will fly before I say
+        1  she is loud.
+      Both readings hold.
+
+      Read downward, by the complainer:
+        1  She is loud.
+        2  Pigs will fly before I say
+        3  I'm fond of her.
+
+      Read upward, by the admirer:
+        3  I'm fond of her.
+        2  Pigs will fly before I say
+        1  she is loud.
+
+      Read downward, by the complainer:
+        She is loud.
+        Pigs will fly before I say
+        I'm fond of her.
+
+      Read upward, by the admirer:
+        I'm fond of her.
+        Pigs will fly before I say
+        she is loud.
+
+      What the complainer has said:
+        I'm sure that she is loud.
+        I deny that I'm fond of her.
+
+      What the admirer has said:
+        I'm sure that I'm fond of her.
+        I deny that she is loud.
+
+      """,
+  )
+}
