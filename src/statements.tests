@@ -125,6 +125,31 @@ test "a phrase has its mark after a minus" {
   expect parse_phrase("I give it a B-?") == ("I give it a B-", "")
 }
 
+// The first words that tidying changes, as they're typed and as they're then stored.
+fn changed_openers() -> List<(Text, Text)> {
+  common = sentences.common_openers.map(word => (word[..1].upper_ascii() + word[1..], word))
+  common + [("i", "I")]
+}
+
+test "a first word stays as typed if a digit, &, /, + or one hyphen follows its opening letters" {
+  (typed, stored) = each(changed_openers())
+  for joint in "0123456789٩&/+-‐‑".chars {
+    for rest in ["Mei sings", "one sings", " is hers"] {
+      for opener in [typed, stored] {
+        expect_tidied("{opener}{joint}{rest}", "{opener}{joint}{rest}")
+      }
+    }
+  }
+}
+
+test "any other mark there leaves it an ordinary word" {
+  (typed, stored) = each(changed_openers())
+  marks = ` "#$%'()*,:<=>@[\]^_|~’–—…`.char_list().map(c => "{c}")
+  for joint in marks + ["--", "---", " -", " & ", " 9", "'s-"] {
+    expect_tidied("{typed}{joint}alas she sings", "{stored}{joint}alas she sings")
+  }
+}
+
 test "tidy words stay as they are" (typed: Text) {
   words = parse_words(typed) catch _ { return }
   expect parse_words(words) == words
