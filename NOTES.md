@@ -91,8 +91,9 @@ None.
 - A statement's final punctuation is dropped, except for the minus of a grade, which README.md
   defines. So "her pie gets an A-" and "her pie gets an A" are two statements. A phrase keeps its
   minus too, but is matched without it.
-- A first word loses its capital only if it's a common word such as "She" or "The", so that names
-  and initials keep theirs.
+- A first word loses its capital only if it's a common word such as "She" or "The", so that most
+  names and initials keep theirs. It stays as typed if a digit, "&", "/", "+" or a single hyphen
+  comes straight after its opening letters, as in "A&E" and "i9".
 - Saying a statement again, in any capitals, with straight or curly marks and however its accents
   are typed, replaces it and who believes it. It's printed as it was last typed. A `reword` that
   would repeat another line's statement is refused.

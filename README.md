@@ -104,6 +104,11 @@ These go by spelling alone, wherever you add, `reword`, `replace` or `teach`.
 - **`replace` leaves "n't" whole.** An apostrophe between an "n" and a "t" counts as a letter, so
   "Don" is found in "Don's" and not in "don't". No other contraction is spared: "I" is found in
   "I'm", and "we" in "we'll". And `replace does with did` leaves "doesn't" as it is.
+- **A first word that looks like a name stays as you typed it.** That's so if a digit, "&", "/", "+"
+  or a single hyphen comes straight after its opening letters, as in "A1", "A&E", "A/C", "A+",
+  "An-Mei" and "i9". "No-one" keeps its capital too, so type it in lower case. Other names that
+  begin with a common word still lose theirs, as "An Nguyen" and "A & E" do. Any of them gets a
+  capital where it begins a sentence, so "i9" is then "I9".
 
 ### Ending
 Nothing is saved. It exits with 1 if the poem is still flagged at the end, and with 2 if it's given

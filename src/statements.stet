@@ -251,11 +251,17 @@ fn final_lead_in(bare: [Text]) -> Stock? {
 fn with_ordinary_opening(words: Str) -> Text {
   (opener, rest) = sentences.split_opener(words)
   is_initial = opener.size == 1 and rest.starts_with(".")
-  if is_initial { return words }
+  if is_initial or continues_name(rest) { return words }
 
   lowered = unicode.lower(opener)
   if lowered == "i" { return "I{rest}" }
 
   is_common = sentences.is_capitalized(opener) and sentences.common_openers.has(lowered)
   if is_common { "{lowered}{rest}" } else { words }
+}
+
+// Whether this makes a name of the letters before it, as in "A1", "A&E", "A/C", "A+" and "An-Mei".
+fn continues_name(rest: Str) -> Bool {
+  (next, _) = rest.bytes.decode_char(0) else return false
+  unicode.is_digit(next) or next is '&' | '/' | '+' or opens_with_one_hyphen(rest)
 }
