@@ -1,3 +1,5 @@
+import random
+
 test "each side believes its own statements and the shared ones" {
   expect Believers.all.filter(who => is_believed(who, :downward)) == [:down, :both]
   expect Believers.all.filter(who => is_believed(who, :upward)) == [:up, :both]
@@ -153,4 +155,61 @@ test "any other mark there leaves it an ordinary word" {
 test "tidy words stay as they are" (typed: Text) {
   words = parse_words(typed) catch _ { return }
   expect parse_words(words) == words
+}
+
+// Random text seldom has the words and marks that tidying looks at.
+const awkward_pieces: List<Text> = [
+  "She",
+  "A",
+  "a",
+  "i",
+  "Ann",
+  "so",
+  " A",
+  " i",
+  " sings",
+  " Ann",
+  " ",
+  ".",
+  "...",
+  "…",
+  "-",
+  "--",
+  "‐",
+  "—",
+  ",",
+  "!",
+  "?",
+  "&",
+  "9",
+  "'",
+  `"`,
+  "\u{301}",
+  "\u{200d}",
+  "❤",
+  "\u{fe0f}",
+]
+
+fn expect_tidying_settles(typed: Str) {
+  (phrase, mark) = parse_phrase(typed) catch _ { return }
+  expect parse_phrase(phrase + mark) == (phrase, mark)
+
+  words = parse_words(typed) catch _ { return }
+  expect parse_words(words) == words
+}
+
+test "so do those that are made of awkward pieces" (seed: Int) {
+  var rng = random.new(seed)
+  for _ in 0..200 {
+    drawn = List.filled_by(1 + rng.below(7), _ => awkward_pieces[rng.below(awkward_pieces.size)])
+    expect_tidying_settles(drawn.join(""))
+  }
+}
+
+test "so does any character with a joiner after it" {
+  for code in 0..0x20000 {
+    c = Char.of(u32(code)) else continue
+    tidy = normalized("she {c}\u{200d}")
+    expect normalized(tidy) == tidy
+  }
 }
