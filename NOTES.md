@@ -26,6 +26,7 @@ None.
     and changes nothing.
 15. A `replace` never changes a phrase, or a statement that doesn't have OLD.
 16. The spaces beside an ellipsis between two words never decide whether it ends a sentence.
+17. Tidying a statement that's already tidy changes nothing.
 
 ## Other rules
 - The phrasebook has the stock phrases and those that I've taught, less any that I've dropped. An

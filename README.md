@@ -181,6 +181,7 @@ The proofs are about calls that return, so they don't rule out a crash or runnin
   pair of them, and random sessions that use every kind of change.
 - Reading commands and statements, which includes who believes a statement, and storing it the same
   way however its accents are typed, and whatever invisible characters are pasted with it.
+- The three guesses about your words, and that tidying what's already tidy changes nothing.
 - Reading and tidying a phrase, and which words match it: capitals and the punctuation around words
   are ignored, and straight and curly apostrophes are one. The proofs take that matching as given.
 - Where OLD is found in a statement and how NEW goes in, which is compared with a slow search that

@@ -144,7 +144,9 @@ fn printable(typed: Str) -> Text {
 
 // Words that look the same have to be stored the same, or a statement could get in twice.
 pub fn normalized(typed: Str) -> Text {
-  unicode.nfc(unicode.words(without_invisibles(typed)).join(" "))
+  // Composing can change the character that a joiner follows, and dropping one can free an accent.
+  visible = without_invisibles(unicode.nfc(typed))
+  unicode.nfc(unicode.words(visible).join(" "))
 }
 
 // Pasted text can hold soft hyphens, zero-width spaces and the like. What's unsafe to print is left
