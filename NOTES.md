@@ -74,9 +74,12 @@ None.
   that", or with a clause that has only stock phrases, as in "she sings, and the truth is".
 - Other marks don't hide the comma, dash or "and" before a final "so" or "yet", so this is refused:
   she says, "so". Two hyphens, or one with a space beside it, are a dash, and "&" is "and".
-- After an abbreviation, a new sentence begins at "I" or at a common word with a capital, such as
-  "She". After a quoted stop or an ellipsis, it begins at any word with a capital. So "at 6 a.m. I
-  hear her" is refused, unless it has a comma.
+- After an abbreviation that isn't a title, a new sentence begins at "I" or at a common word with a
+  capital, such as "She". After a quoted stop or an ellipsis, it begins at any word with a capital.
+  So "at 6 a.m. I hear her" is refused, unless it has a comma.
+- A name is assumed to follow Mr., Mrs., Ms., Mx., Dr., Prof. or Rev., so a title's stop begins no
+  new sentence, whatever word follows it. So "Dr. He's dog barks" is taken, and so is "I live on Elm
+  Dr. She parks on my lawn".
 - Between two words, an ellipsis ("..." or "…") is judged as if one space followed it and none came
   before. So "she sings...Ann weeps" is refused, and "she is...unusual" is taken. Two in a row count
   as one, and a mark that closes a quotation stays with the ellipsis before it.
@@ -87,8 +90,9 @@ None.
     Only English stops count, so "？" and "。" don't.
   - These are refused, though they're plain: "she is anything but", "Yet another cat is hers",
     "Sgt. Pepper is her dog" and "at 6 a.m. I hear her".
-- Invisible characters are dropped from a statement, except for the joiners and selectors after an
-  emoji, a digit or a letter that isn't Latin.
+- Invisible characters are dropped from a statement, except for the joiners and selectors after
+  most emoji, a digit or a letter that isn't Latin. An emoji that's also a punctuation mark or a
+  mathematical sign, such as "‼", "#" or "↔", loses its selector.
 - A statement's final punctuation is dropped, except for the minus of a grade, which README.md
   defines. So "her pie gets an A-" and "her pie gets an A" are two statements. A phrase keeps its
   minus too, but is matched without it.

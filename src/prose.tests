@@ -124,6 +124,10 @@ test "an ellipsis before the first word or after the last isn't given a space" {
   expect is_taken(each("...Ann weeps", "“…Ann weeps”", "*she sings!...*"))
 }
 
+test "a name is assumed to follow a title" {
+  expect is_taken(each("Dr. He's dog barks", "I live on Elm Dr. She parks on my lawn"))
+}
+
 test "a plain stop ends a sentence, whatever follows it" {
   first = each("she sings", "she has 5", "she owes me $3.50", "she sells on Amazon.com")
   expect not is_taken(
@@ -252,7 +256,7 @@ test "a character that can't be seen makes no difference, wherever it is" {
   }
 }
 
-test "emoji and other scripts keep the invisible characters that shape them" {
+test "most emoji, and other scripts, keep the invisible characters that shape them" {
   words = each(
     "I \u{2764}\u{fe0f} her",
     "she is a \u{1f469}\u{1f3fd}\u{200d}\u{1f33e}",

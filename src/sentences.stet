@@ -10,7 +10,7 @@ pub const common_openers: List<Text> = [
   "in", "on", "at", "when", "if",
 ]
 
-// A name follows these, so their full stop never ends a sentence.
+// A name is assumed to follow these, so their full stop never ends a sentence.
 const titles: List<Text> = ["mr", "mrs", "ms", "mx", "dr", "prof", "rev"]
 
 fn is_stop(c: Char) -> Bool { c is '.' | '!' | '?' | '…' }

@@ -165,6 +165,7 @@ fn without_invisibles(text: Str) -> Text {
 }
 
 // Joiners, variation selectors and tags change how an emoji or another script's letter is drawn.
+// This misses the few emoji that are also punctuation or mathematical signs.
 fn can_shape(invisible: Char, base: Char) -> Bool {
   invisible is '\u{200c}' | '\u{200d}' | '\u{fe00}'..='\u{fe0f}' | '\u{e0020}'..='\u{e01ef}'
     and (unicode.category(base) is :other_symbol | :modifier_symbol | :decimal_number
