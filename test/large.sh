@@ -69,3 +69,13 @@ test "$(grep -cE '^  I.* that she has goat number' out)" = 6000
 test "$(sed -n 5p out)" = "No statement says that."
 long "  I'm sure that" " she hums" | sed 's/$/./' > reply
 tail -n 1 out | cmp - reply
+
+# Nor are 200,000 ellipses and contractions, with a grade at the very end.
+{
+  long both " don't ...sing" | sed 's/$/ for A-/'
+  echo "replace don with x"
+  echo "replace A-. with B-"
+} | "$PROGRAM" > out
+test "$(sed -n 5p out)" = "No statement says that."
+long "  I'm sure that" " don't ...sing" | sed 's/$/ for B-./' > reply
+tail -n 1 out | cmp - reply
