@@ -59,8 +59,8 @@ None.
   letter whose capital would be two letters, such as "ß" or "ﬁ", is left as it is.
 - A sentence that opens with a mark and then a space, as "... you can't make me" and "« non »" do,
   gets no capital, even as a reading's first line.
-- A first word "i" is tidied to "I" when a statement or a phrase is read, and so it's "I" in the
-  middle of a sentence too. That isn't the partner adding a capital.
+- A first word "i" is tidied to "I" when a statement or a phrase is read, unless it stays as typed,
+  as "i9" does. So it's "I" in mid-sentence too. That isn't the partner adding a capital.
 - A hedged statement ("I suspect") counts as affirmed, and a doubted one ("I doubt that") as denied.
 - Two denials in a row cancel, and any hedge or doubt among them makes the speaker tentative.
 - A connective has to begin its sentence, so one that's next to a denial is flagged in one reading.
@@ -83,6 +83,8 @@ None.
 - Between two words, an ellipsis ("..." or "…") is judged as if one space followed it and none came
   before. So "she sings...Ann weeps" is refused, and "she is...unusual" is taken. Two in a row count
   as one, and a mark that closes a quotation stays with the ellipsis before it.
+- A fourth stop is a full stop, and before a small letter it ends a sentence only if a space follows
+  it. So "she is.... unusual" is refused, and "she is....unusual" is taken.
 - There are no warnings for doubtful statements. Each is taken or refused, by its punctuation and
   some short lists of words, and that errs both ways.
   - These are taken with no flag, though a reading may dangle or a denial reach only half:

@@ -57,8 +57,7 @@ fn with_ellipses_spaced(text: Str) -> Text {
 
 expect with_ellipses_spaced(`...a …b... ...c..."d ... " e...`) == `...a... b... c... "d..." e...`
 
-// Whether a text begins with marks that belong to the ellipsis before it, as in: "wait...!" she
-// said
+// Whether a text opens with marks that belong to the ellipsis before it: "wait...!" she said
 fn closes_pause(text: Str) -> Bool {
   marks = text.cut(' ').0.char_list()
   marks is [first, ..] and (is_stop(first) or is_closer(first)) and marks.all(is_space_or_mark)
