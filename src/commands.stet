@@ -4,6 +4,7 @@ import ./phrasebooks { Phrasebook }
 import ./phrases { Phrase, Role, Taught }
 import ./searches { Search }
 import ./statements { Believers, Statement }
+import ./tidying
 
 // The numbers are line numbers as they were typed, and may be outside the poem.
 pub type Edit =
@@ -68,7 +69,7 @@ fn first_word(text: Str) -> (Str, Str) {
 }
 
 pub fn parse_statement_words(typed: Str, book: Phrasebook) -> Text {
-  statements.parse_words(typed) catch e {
+  tidying.parse_words(typed) catch e {
     // Many phrases aren't plain statements, but the better reason is that it's a phrase.
     fail if book.find_typed(typed) is some(:taught(_)) {
       is_a_phrase()
@@ -116,7 +117,7 @@ fn parse_edit(verb: Str, operands: Str) -> Edit? {
 
 fn parse_replacement(operands: Str) -> Replacement {
   form = "replace OLD with NEW"
-  typed = statements.normalized(operands)
+  typed = tidying.normalized(operands)
   words = unicode.words(typed)
   at = words.find_where(word => word.equals_no_case_ascii("with")) else fail usage(form)
   (sought, substitute) = (words[..at].join(" "), words[at + 1..].join(" "))
@@ -129,7 +130,7 @@ fn parse_lesson(operands: Str) -> Taught {
   form = "teach KIND PHRASE"
   (kind, typed) = first_word(operands)
   role = Role.from_name(kind.lower_ascii()) else fail usage(form)
-  (words, mark) = statements.parse_phrase(typed) catch e {
+  (words, mark) = tidying.parse_phrase(typed) catch e {
     fail if e is :no_words { usage(form) } else { Objection { message: e.message } }
   }
 

@@ -1,6 +1,6 @@
 // The phrases that a poem may use.
 import ./phrases { Phrase, Role, Stock, Taught, bare_words }
-import ./statements
+import ./tidying
 
 // Two texts match if they have the same key. It ignores capitals, the punctuation around words, and
 // whether an apostrophe is straight or curly.
@@ -66,7 +66,7 @@ pub fn Phrasebook.find(self, words: Str) -> Phrase? {
 pub fn Phrasebook.find_typed(self, typed: Str) -> Phrase? {
   claim if result is some(phrase) { @has(phrase) }
 
-  if @find(statements.normalized(typed)) is some(:taught(taught)) {
+  if @find(tidying.normalized(typed)) is some(:taught(taught)) {
     :taught(taught)
   } else {
     @find(typed)

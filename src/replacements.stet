@@ -4,6 +4,7 @@ import ./flags { is_sound }
 import ./phrasebooks { Phrasebook }
 import ./poems { Poem }
 import ./statements { Statement, first_repeat, has_no_repeats }
+import ./tidying
 
 // A statement has OLD if the sentence that the writer sees has it, full stop and all.
 spec fn has_old(statement: Statement, replacement: Replacement) -> Bool {
@@ -23,7 +24,7 @@ fn outcome(statement: Statement, replacement: Replacement) -> Statement? {
   if not replacement.search.is_in(sentence) { return statement }
 
   typed = replacement.search.replaced(sentence, replacement.substitute)
-  words = statements.parse_words(typed) catch _ { return none }
+  words = tidying.parse_words(typed) catch _ { return none }
   Statement { words, believers: statement.believers }
 }
 

@@ -1,5 +1,6 @@
 // Replacing words, as the writer sees it.
 import ./sessions { Session }
+import ./tidying
 
 fn after(lines: [Str]) -> Session {
   var session = Session()
@@ -52,24 +53,21 @@ test "a line that comes out as it was is still counted" {
 
 test "one statement that wouldn't be plain stops them all from changing" {
   var session = after(["both her cat purrs", "both cat hair is on my cat"])
-  (substitute, reason) = each(
-    ("cat and", statements.NotPlain.dangles),
-    ("but", :leans_back),
-    ("Besides, dog", :leans_back),
-  )
+  (substitute, reason) =
+    each(("cat and", tidying.NotPlain.dangles), ("but", :leans_back), ("Besides, dog", :leans_back))
   session.expect_refused("replace cat with {substitute}", "I can't change line 3. {reason.message}")
 }
 
 test "the first line that can't be changed is the one that's named" {
   var session = after(["both she digs", "both her cat purrs", "both I hate her cat"])
   (substitute, reason) =
-    each(("dog. It", statements.NotPlain.several_sentences), ("\u{1b}[2J", :unprintable))
+    each(("dog. It", tidying.NotPlain.several_sentences), ("\u{1b}[2J", :unprintable))
   session.expect_refused("replace cat with {substitute}", "I can't change line 3. {reason.message}")
 }
 
 test "a statement can't become a question, or lose all its words" {
   var session = after(["both she sings"])
-  (substitute, reason) = each(("who?", statements.NotPlain.question), ("...", :no_words))
+  (substitute, reason) = each(("who?", tidying.NotPlain.question), ("...", :no_words))
   session.expect_refused(
     "replace she sings with {substitute}",
     "I can't change line 1. {reason.message}",
@@ -83,7 +81,7 @@ test "a statement can't become a phrase" {
     "I can't change line 1. That's one of your phrases, so it can't be a statement.",
   )
   expect session.answer("replace geese fly with I suspect").lines
-    == ["I can't change line 1. {statements.NotPlain.dangles.message}"]
+    == ["I can't change line 1. {tidying.NotPlain.dangles.message}"]
 }
 
 test "a statement can't become the same as another, whether or not that one changes too" {

@@ -1,0 +1,210 @@
+import random
+
+test "a statement is stored as it would be written in the middle of a sentence" {
+  expect parse_words("  She steals \t my apples. ") == "she steals my apples"
+  expect parse_words("She's kind!") == "she's kind"
+  expect parse_words("i'm fond of her…") == "I'm fond of her"
+}
+
+test "names, shouts and abbreviations are kept" {
+  words = each(
+    "Margaret sings",
+    "Mrs. J. Lee mows at 6 a.m. on Sundays",
+    "she lives at No. 9",
+    "SHE SHOUTS",
+    "Éloïse calls me “dear”",
+  )
+  expect parse_words(words) == words
+}
+
+test "an accent is stored in one way, however it's typed" {
+  expect parse_words(each("À la mode is her way", "A\u{300} la mode is her way"))
+    == "À la mode is her way"
+
+  // This accent has no single character, and it's still part of the first word.
+  expect parse_words("i\u{307}pek sings") == "i\u{307}pek sings"
+}
+
+test "words that can end a sentence aren't taken for connectives" {
+  words = each("I told her so", "she knows that", "she is vain, I suspect", "she stole my land")
+  expect parse_words(words) == words
+}
+
+test "what a denial couldn't attach to is refused" {
+  expect parse_words(each("", " ... ", "***")) fails :no_words
+  expect parse_words("she \u{1b}[2J sings") fails :unprintable
+  expect parse_words(each("is she kind?", "is she kind?!")) fails :question
+  expect parse_words(each("She sings. She dances.", "she sings; I weep")) fails :several_sentences
+  expect parse_words(each("she said no. I wept", "so do I. We sing")) fails :several_sentences
+  expect parse_words(each("so do i. we sing", "i. a")) fails :several_sentences
+  expect parse_words("But she sings") fails :leans_back
+}
+
+test "a second sentence is refused, even if the first has an unusual ending" {
+  words = each(
+    "She lives at number 9. She is loud.",
+    "She mows at 6 a.m. She is loud.",
+    `She shouts "Stop!" She throws things.`,
+    "She sings.She dances.",
+  )
+  expect parse_words(words) fails :several_sentences
+}
+
+test "a statement that would dangle is refused" {
+  words = each("she sings and", "she sings, BUT...", "I say it is untrue that", "The truth is")
+  expect parse_words(words) fails :dangles
+}
+
+test "a conjunction is noticed without a space beside it" {
+  expect parse_words(
+    each("she sings—and", "she sings...but", "she sings,or", "she sings &")
+  ) fails :dangles
+  expect parse_words("But,she sings") fails :leans_back
+}
+
+test "the partner's own phrases can't be left hanging at either end" {
+  words =
+    each("she sings, and another thing", "she sings, and yet", "she is rude, but the truth is")
+  expect parse_words(words) fails :dangles
+  expect parse_words("Besides, she sings") fails :leans_back
+}
+
+test "a question is refused in quotation marks too" {
+  expect parse_words(each(`"Is she kind?"`, "(is she kind?)")) fails :question
+}
+
+test "the initial A keeps its capital" {
+  expect parse_words("A. J. Lee is her lodger") == "A. J. Lee is her lodger"
+}
+
+test "an opening initial or abbreviation stays as it was typed, whatever its letter" {
+  letter = each("ABCDEFGHIJKLMNOPQRSTUVWXYZabcdefghijklmnopqrstuvwxyz".char_list())
+  expect parse_words("{letter}.J. Lee sings") == "{letter}.J. Lee sings"
+}
+
+// Every run of up to three of these.
+fn short_runs(pieces: [Str]) -> List<Text> {
+  var runs: List<Text> = [""]
+  for _ in 0..3 {
+    runs = [""] + runs.flat_map(run => pieces.map(piece => "{run}{piece}"))
+  }
+
+  runs
+}
+
+fn endings() -> List<Text> {
+  short_runs([" ", ".", "!", ",", ";", ":", "…", "-", "–", "—"])
+}
+
+// A statement and a phrase are tidied alike, and tidying them again changes nothing.
+fn expect_tidied(typed: Str, tidy: Str) {
+  for words in [typed, tidy] {
+    expect parse_words(words) == tidy
+    expect parse_phrase(words).0 == tidy
+  }
+}
+
+test "a last word of one letter keeps a single hyphen, and loses any other final marks" {
+  grade = "she gets {each("an A", "a c", "an É", "a β")}"
+  for ending in endings() {
+    has_minus = ending.get(0) == '-' and ending.get(1) != '-'
+    expect_tidied(grade + ending, if has_minus { "{grade}-" } else { grade })
+  }
+}
+
+test "any other last word loses them all" {
+  words = each("she sings", "she can't", "she gets a 9", "she gets an A+", "she gets a B/C", "C")
+  for ending in endings() { expect_tidied(words + ending, words) }
+}
+
+test "a phrase has its mark after a minus" {
+  expect parse_phrase("I give it a B-,") == ("I give it a B-", ",")
+  expect parse_phrase("I give it a B-?") == ("I give it a B-", "")
+}
+
+// The first words that tidying changes, as they're typed and as they're then stored.
+fn changed_openers() -> List<(Text, Text)> {
+  common = sentences.common_openers.map(word => (word[..1].upper_ascii() + word[1..], word))
+  common + [("i", "I")]
+}
+
+test "a first word stays as typed if a digit, &, /, + or one hyphen follows its opening letters" {
+  (typed, stored) = each(changed_openers())
+  for joint in "0123456789٩&/+-‐‑".chars {
+    for rest in ["Mei sings", "one sings", " is hers"] {
+      for opener in [typed, stored] {
+        expect_tidied("{opener}{joint}{rest}", "{opener}{joint}{rest}")
+      }
+    }
+  }
+}
+
+test "any other mark there leaves it an ordinary word" {
+  (typed, stored) = each(changed_openers())
+  marks = ` "#$%'()*,:<=>@[\]^_|~’–—…`.char_list().map(c => "{c}")
+  for joint in marks + ["--", "---", " -", " & ", " 9", "'s-"] {
+    expect_tidied("{typed}{joint}alas she sings", "{stored}{joint}alas she sings")
+  }
+}
+
+test "tidy words stay as they are" (typed: Text) {
+  words = parse_words(typed) catch _ { return }
+  expect parse_words(words) == words
+}
+
+// Random text seldom has the words and marks that tidying looks at.
+const awkward_pieces: List<Text> = [
+  "She",
+  "A",
+  "a",
+  "i",
+  "Ann",
+  "so",
+  " A",
+  " i",
+  " sings",
+  " Ann",
+  " ",
+  ".",
+  "...",
+  "…",
+  "-",
+  "--",
+  "‐",
+  "—",
+  ",",
+  "!",
+  "?",
+  "&",
+  "9",
+  "'",
+  `"`,
+  "\u{301}",
+  "\u{200d}",
+  "❤",
+  "\u{fe0f}",
+]
+
+fn expect_tidying_settles(typed: Str) {
+  (phrase, mark) = parse_phrase(typed) catch _ { return }
+  expect parse_phrase(phrase + mark) == (phrase, mark)
+
+  words = parse_words(typed) catch _ { return }
+  expect parse_words(words) == words
+}
+
+test "so do those that are made of awkward pieces" (seed: Int) {
+  var rng = random.new(seed)
+  for _ in 0..200 {
+    drawn = List.filled_by(1 + rng.below(7), _ => awkward_pieces[rng.below(awkward_pieces.size)])
+    expect_tidying_settles(drawn.join(""))
+  }
+}
+
+test "so does any character with a joiner after it" {
+  for code in 0..0x20000 {
+    c = Char.of(u32(code)) else continue
+    tidy = normalized("she {c}\u{200d}")
+    expect normalized(tidy) == tidy
+  }
+}
