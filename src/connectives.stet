@@ -1,7 +1,7 @@
 // Guesses whether some words begin or end with a connective, going by a few lists of words.
 import unicode
+import ./characters { is_dash, is_hyphen, is_pause, is_space_or_mark }
 import ./phrases { Stock, bare_words }
-import ./sentences { is_space_or_mark }
 
 // "That", "so" and "yet" aren't here, since they can end a sentence: "I told her so".
 const conjunctions: List<Text> = [
@@ -10,8 +10,7 @@ const conjunctions: List<Text> = [
 
 // As in "Besides, she sings", but not "Besides the cat, she has a dog".
 pub fn opens_with_connective(words: Str) -> Bool {
-  opening =
-    unicode.split_prefix_where(words, c => c is not ',' | ':' | '.' | '…' | '-' | '–' | '—').0
+  opening = unicode.split_prefix_where(words, c => not is_pause(c)).0
   bare = bare_words(opening)
   Stock.all.any(
     phrase => phrase.role is :connective | :contrast and bare_words(phrase.words) == bare
@@ -63,10 +62,4 @@ fn joint_before_last_word(words: Str) -> Str {
   through_last = unicode.split_suffix_where(words, is_space_or_mark).0
   before_last = unicode.split_suffix_where(through_last, c => not is_space_or_mark(c)).0
   unicode.split_suffix_where(before_last, is_space_or_mark).1
-}
-
-pub fn is_hyphen(c: Char) -> Bool { c is '-' | '‐' | '‑' }
-
-fn is_dash(c: Char) -> Bool {
-  unicode.category(c) is :dash_punctuation and not is_hyphen(c)
 }

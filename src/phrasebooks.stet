@@ -1,10 +1,11 @@
 // The phrases that a poem may use.
+import ./characters { without_curls }
 import ./phrases { Phrase, Role, Stock, Taught, bare_words }
 import ./tidying
 
 // Two texts match if they have the same key. It ignores capitals, the punctuation around words, and
 // whether an apostrophe is straight or curly.
-pub fn key_of(text: Str) -> List<Text> { bare_words(text.replace("‘", "'").replace("’", "'")) }
+pub fn key_of(text: Str) -> List<Text> { bare_words(without_curls(text)) }
 
 // The key is kept because every lookup compares them all.
 pub data Entry { phrase: Phrase, key: List<Text> }

@@ -1,5 +1,6 @@
 // Finds whole words in a statement, whatever their capitals and curls.
 import unicode
+import ./characters { is_combining_mark }
 import ./statements { folded }
 
 // Some words to look for.
@@ -38,7 +39,8 @@ fn with_edges_marked(text: Str) -> Text {
   var marked = "", was_in_word = false
   for typed in text.chars {
     c = folded(typed)
-    is_in_word = unicode.is_letter(c) or unicode.is_digit(c) or (was_in_word and is_accent(c))
+    is_in_word =
+      unicode.is_letter(c) or unicode.is_digit(c) or (was_in_word and is_combining_mark(c))
     if not is_in_word and not marked.is_empty() { marked.push(closing) }
     if not was_in_word { marked.push(opening) }
     marked.push_char(c)
@@ -53,11 +55,6 @@ fn with_edges_marked(text: Str) -> Text {
 
 expect with_edges_marked("Cat’s") == "BcatE'BsE"
 expect with_edges_marked("CAN’T") == "Bcan'tE"
-
-// This includes the vowel signs of scripts such as Devanagari.
-fn is_accent(c: Char) -> Bool {
-  unicode.category(c) is :nonspacing_mark | :spacing_mark | :enclosing_mark
-}
 
 fn split_after(text: Str, char_count: Int) -> (Str, Str) {
   var end = 0

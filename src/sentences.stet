@@ -1,5 +1,6 @@
 // Tells whether some text is a question or several sentences, going by its stops and capitals.
 import unicode
+import ./characters { is_accent, is_closing_mark, is_opening_mark, is_space_or_mark, is_stop }
 import ./phrases { bare_words }
 
 // First words that are surely not names. With a capital, one of them begins a sentence.
@@ -13,15 +14,7 @@ pub const common_openers: List<Text> = [
 // A name is assumed to follow these, so their full stop never ends a sentence.
 const titles: List<Text> = ["mr", "mrs", "ms", "mx", "dr", "prof", "rev"]
 
-fn is_stop(c: Char) -> Bool { c is '.' | '!' | '?' | '…' }
-fn is_opening_mark(c: Char) -> Bool { c is '"' | '\'' | '“' | '‘' | '«' | '(' | '[' }
-fn is_closer(c: Char) -> Bool { c is '"' | '\'' | '”' | '’' | '»' | ')' | ']' }
-
-pub fn is_space_or_mark(c: Char) -> Bool { c.is_space() or unicode.is_punctuation_or_symbol(c) }
-
-fn is_letter_or_accent(c: Char) -> Bool {
-  unicode.is_letter(c) or unicode.category(c) is :nonspacing_mark
-}
+fn is_letter_or_accent(c: Char) -> Bool { unicode.is_letter(c) or is_accent(c) }
 
 // The letters that a text begins with, and the rest.
 pub fn split_opener(text: Str) -> (Str, Str) {
@@ -60,13 +53,15 @@ expect with_ellipses_spaced(`...a …b... ...c..."d ... " e...`) == `...a... b..
 // Whether a text opens with marks that belong to the ellipsis before it: "wait...!" she said
 fn closes_pause(text: Str) -> Bool {
   marks = text.cut(' ').0.char_list()
-  marks is [first, ..] and (is_stop(first) or is_closer(first)) and marks.all(is_space_or_mark)
+  marks is [first, ..]
+    and (is_stop(first) or is_closing_mark(first))
+    and marks.all(is_space_or_mark)
 }
 
 // As in (is she kind?), but not: she asks "why?"
 pub fn is_question(typed: Str) -> Bool {
   text = with_ellipses_spaced(typed)
-  ending = unicode.split_suffix_where(text, c => is_stop(c) or is_closer(c)).1
+  ending = unicode.split_suffix_where(text, c => is_stop(c) or is_closing_mark(c)).1
   has_quotation = text.cut(' ').1 is some(rest)
     and unicode.words(rest).any(word => word.char_list() is [first, ..] and is_opening_mark(first))
   text.ends_with("?") or (ending.has('?') and not has_quotation)
@@ -85,7 +80,7 @@ pub fn has_several(typed: Str) -> Bool {
 }
 
 fn ends_sentence(word: Str, next: Str) -> Bool {
-  (unquoted, closers) = unicode.split_suffix_where(word, is_closer)
+  (unquoted, closers) = unicode.split_suffix_where(word, is_closing_mark)
   (marked, stops) = unicode.split_suffix_where(unquoted, is_stop)
   if stops.is_empty() { return false }
 

@@ -1,5 +1,6 @@
 // The writer's plain statements, who believes them, and when two are the same.
 import unicode
+import ./characters { straightened }
 
 // The complainer reads downward, and the admirer reads upward.
 pub type Direction = downward | upward
@@ -36,13 +37,7 @@ pub fn Statement.has_words_of(self, other: Statement) -> Bool {
 }
 
 // A character with no capital and no curl.
-pub fn folded(c: Char) -> Char {
-  match unicode.fold_char(c) {
-    '‘' | '’' => '\''
-    '“' | '”' => '"'
-    other => other
-  }
-}
+pub fn folded(c: Char) -> Char { straightened(unicode.fold_char(c)) }
 
 // Two statements are the same if they differ only in their believers, their capitals, and whether
 // their apostrophes and quotation marks are straight or curly.
@@ -50,6 +45,7 @@ pub spec fn is_same(one: Statement, other: Statement) -> Bool {
   spelling(one.words.chars.remaining()) == spelling(other.words.chars.remaining())
 }
 
+// This lists the curls for itself, so that a slip in `folded` can't change the claims too.
 spec fn spelling(typed: [Char]) -> [Char] {
   typed.map(c => match unicode.fold_char(c) {
     '‘' | '’' => '\''

@@ -1,6 +1,7 @@
 // Tidies what the writer typed into the words of a statement or a phrase, or says why it won't do.
 import unicode
-import ./connectives { ends_unfinished, hangs_on_so_or_yet, is_hyphen, opens_with_connective }
+import ./characters { is_accent, is_final_mark, is_hyphen }
+import ./connectives { ends_unfinished, hangs_on_so_or_yet, opens_with_connective }
 import ./phrases { Mark, bare_words }
 import ./sentences
 
@@ -62,7 +63,7 @@ fn without_invisibles(text: Str) -> Text {
     if is_invisible and not can_shape(c, base) { continue }
 
     kept.push_char(c)
-    if not is_invisible and unicode.category(c) is not :nonspacing_mark { base = c }
+    if not is_invisible and not is_accent(c) { base = c }
   }
 
   kept
@@ -75,8 +76,6 @@ fn can_shape(invisible: Char, base: Char) -> Bool {
     and (unicode.category(base) is :other_symbol | :modifier_symbol | :decimal_number
       or (unicode.is_letter(base) and unicode.script(base) is not :latin))
 }
-
-fn is_final_mark(c: Char) -> Bool { " .!,;:…-–—".char_list().has(c) }
 
 // Takes off the final marks, except for the minus of a grade, as in "she gets an A-".
 fn without_ending(text: Str, is_ending: fn(Char) -> Bool) -> Str {

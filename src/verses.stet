@@ -1,5 +1,6 @@
 // Gives each reading its own capitals and punctuation.
 import unicode
+import ./characters { is_closing_quote }
 import ./flags { is_sound, progress_through }
 import ./grammar { Progress }
 import ./poems { Line, Poem }
@@ -47,10 +48,11 @@ fn capitalized(words: Str) -> Text {
 }
 
 // A statement needs no full stop if it ends with a quoted one, as in: she shouts "Stop!"
+// Unlike the other stops, a quoted "…" is still followed by one.
 pub fn full_stop(words: Str) -> Text {
   claim result is "" | "."
 
-  (unquoted, _) = unicode.split_suffix_where(words, c => c is '"' | '\'' | '”' | '’')
+  (unquoted, _) = unicode.split_suffix_where(words, is_closing_quote)
   if unquoted.last_bytes(1) is "." | "!" | "?" { "" } else { "." }
 }
 
