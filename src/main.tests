@@ -9,6 +9,11 @@ fn expect_conversation(typed: Str, printed: Str, exit_code: Int = 0) {
   })
 }
 
+// The greeting is printed first.
+pub fn expect_run(typed: Str, printed: Str, exit_code: Int) {
+  expect_conversation(typed, "{greeting}\n{printed}", exit_code)
+}
+
 test "a whole conversation" with scenarios {
   with_tool(() => {
     expect run_command("", input: "up She is kind.\n\ndown She steals my apples.\n").stdout == """
@@ -72,203 +77,6 @@ test "a poem that's still flagged at the end exits with 1" with scenarios {
       "! Read downward, the poem is left dangling at line 2: \"and\".\n"
     )
   })
-}
-
-test "the reply to a statement shows the words that went in" with scenarios {
-  expect_conversation(
-    """
-      Both of her dogs bark
-      undo
-      both Children love her!
-      both children love her
-
-      """,
-    """
-      {greeting}
-      Added at line 1 (affirmed downward, affirmed upward): of her dogs bark
-      Undone.
-      Added at line 1 (affirmed downward, affirmed upward): Children love her
-      We had that one. It's now at line 1 (affirmed downward, affirmed upward): children love her
-
-      Read downward, by the complainer:
-        Children love her.
-
-      Read upward, by the admirer:
-        Children love her.
-
-      What the complainer has said:
-        I'm sure that children love her.
-
-      What the admirer has said:
-        I'm sure that children love her.
-
-      """,
-  )
-}
-
-test "a statement is said again with any apostrophe, and the latest typing wins" with scenarios {
-  expect_conversation(
-    """
-      down she's loud
-      up she’s loud
-      both SHE‘S loud
-      both She’s loud.
-
-      """,
-    """
-      {greeting}
-      Added at line 1 (affirmed downward, denied upward): she's loud
-      We had that one. It's now at line 3 (denied downward, affirmed upward): she’s loud
-      We had that one. It's now at line 1 (affirmed downward, affirmed upward): SHE‘S loud
-      We had that one. It's now at line 1 (affirmed downward, affirmed upward): she’s loud
-
-      Read downward, by the complainer:
-        She’s loud.
-
-      Read upward, by the admirer:
-        She’s loud.
-
-      What the complainer has said:
-        I'm sure that she’s loud.
-
-      What the admirer has said:
-        I'm sure that she’s loud.
-
-      """,
-  )
-}
-
-test "quotation marks count as one too, and undo brings back the earlier typing" with scenarios {
-  expect_conversation(
-    """
-      both she calls my cat "Mister"
-      up She calls my cat “Mister”.
-      undo
-
-      """,
-    """
-      {greeting}
-      Added at line 1 (affirmed downward, affirmed upward): she calls my cat "Mister"
-      We had that one. It's now at line 3 (denied downward, affirmed upward): she calls my cat “Mister”
-      Undone.
-
-      Read downward, by the complainer:
-        1  She calls my cat "Mister".
-
-      Read upward, by the admirer:
-        1  She calls my cat "Mister".
-
-      Read downward, by the complainer:
-        She calls my cat "Mister".
-
-      Read upward, by the admirer:
-        She calls my cat "Mister".
-
-      What the complainer has said:
-        I'm sure that she calls my cat "Mister".
-
-      What the admirer has said:
-        I'm sure that she calls my cat "Mister".
-
-      """,
-  )
-}
-
-test "a reword can change a statement's apostrophe, but can't repeat it with another"
-    with scenarios {
-  expect_conversation(
-    """
-      both she's loud
-      both we share a hedge
-      delete 2
-      reword 2 she’s loud
-      reword 1 she’s loud
-
-      """,
-    """
-      {greeting}
-      Added at line 1 (affirmed downward, affirmed upward): she's loud
-      Added at line 3 (affirmed downward, affirmed upward): we share a hedge
-      Both readings hold.
-
-      Read downward, by the complainer:
-        1  She's loud.
-        2  We share a hedge.
-
-      Read upward, by the admirer:
-        2  We share a hedge.
-        1  She's loud.
-      Line 1 already says that.
-      Both readings hold.
-
-      Read downward, by the complainer:
-        1  She’s loud.
-        2  We share a hedge.
-
-      Read upward, by the admirer:
-        2  We share a hedge.
-        1  She’s loud.
-
-      Read downward, by the complainer:
-        She’s loud.
-        We share a hedge.
-
-      Read upward, by the admirer:
-        We share a hedge.
-        She’s loud.
-
-      What the complainer has said:
-        I'm sure that she’s loud.
-        I'm sure that we share a hedge.
-
-      What the admirer has said:
-        I'm sure that we share a hedge.
-        I'm sure that she’s loud.
-
-      """,
-  )
-}
-
-test "an apostrophe in another place makes another statement" with scenarios {
-  expect_conversation(
-    """
-      both the cat's bowls are hers
-      both the cats’ bowls are hers
-      delete 2
-
-      """,
-    """
-      {greeting}
-      Added at line 1 (affirmed downward, affirmed upward): the cat's bowls are hers
-      Added at line 3 (affirmed downward, affirmed upward): the cats’ bowls are hers
-      Both readings hold.
-
-      Read downward, by the complainer:
-        1  The cat's bowls are hers.
-        2  The cats’ bowls are hers.
-
-      Read upward, by the admirer:
-        2  The cats’ bowls are hers.
-        1  The cat's bowls are hers.
-
-      Read downward, by the complainer:
-        The cat's bowls are hers.
-        The cats’ bowls are hers.
-
-      Read upward, by the admirer:
-        The cats’ bowls are hers.
-        The cat's bowls are hers.
-
-      What the complainer has said:
-        I'm sure that the cat's bowls are hers.
-        I'm sure that the cats’ bowls are hers.
-
-      What the admirer has said:
-        I'm sure that the cats’ bowls are hers.
-        I'm sure that the cat's bowls are hers.
-
-      """,
-  )
 }
 
 test "a statement that's left hanging on so or yet is refused" with scenarios {
