@@ -153,468 +153,6 @@ test "a statement can end on so or yet in other ways" with scenarios {
   )
 }
 
-test "the list of phrases has mine, and not those that are dropped" with scenarios {
-  expect_conversation(
-    """
-      teach assurance mark my words:
-      drop the truth is
-      teach assurance The truth is,
-      drop I dare say
-      teach hedge rumor has it
-      undo
-      drop but
-      undo
-      phrases
-
-      """,
-    """
-      {greeting}
-      Learned (assurance): mark my words:
-      Dropped (assurance): the truth is
-      Learned (assurance): the truth is,
-      Dropped (hedge): I dare say
-      Learned (hedge): rumor has it
-      Undone.
-      Dropped (contrast): but
-      Undone.
-      Denials turn the next statement around. Two of them cancel:
-        it is untrue that
-        it is a lie that
-        I do not believe
-        only a fool would say
-        you will never hear me say
-        it is nonsense to say
-        it is a myth that
-      Doubts are tentative denials:
-        I doubt that
-        I hardly think
-        it seems unlikely that
-      Hedges make the speaker tentative:
-        I suspect
-        it seems to me
-        I have a feeling that
-      Assurances change nothing:
-        it is true that
-        the plain fact is
-        it so happens that
-        mark my words (yours)
-        the truth is (yours)
-      Connectives have to begin a sentence, in both readings:
-        and
-        besides
-        what is more
-        and another thing
-        between you and me
-      So do contrasts:
-        but
-        yet
-        all the same
-      A hinge denies in only one direction. It's one of these refusals:
-        I will not
-        I refuse to
-        I would rather not
-        I see no reason to
-      and one of these. "I will not / pretend" denies, and "Pretend? / I will not." doesn't:
-        pretend
-        make believe
-        kid myself
-
-      """,
-  )
-}
-
-test "what teach refuses, and a statement that is a phrase of mine" with scenarios {
-  expect_conversation(
-    """
-      teach
-      teach insult she would say
-      teach denial ...
-      teach denial No. I will never say
-      teach hedge I DOUBT THAT
-      both she sings
-      teach assurance She sings!
-      teach assurance I swear
-      down I swear!
-      reword 1 i swear
-      drop besides
-      both Besides, she hums
-
-      """,
-    """
-      {greeting}
-      Write that as: teach KIND PHRASE
-      Write that as: teach KIND PHRASE
-      Write that as: teach KIND PHRASE
-      One sentence at a time, please: a denial only reaches the first. If that is just one, leave out the stop in its middle.
-      I have that one already (doubt).
-      Added at line 1 (affirmed downward, affirmed upward): she sings
-      Line 1 already says that.
-      Learned (assurance): I swear
-      That's one of your phrases, so it can't be a statement.
-      That's one of your phrases, so it can't be a statement.
-      Dropped (connective): besides
-      That begins with a connective. Please leave the joining to me.
-
-      Read downward, by the complainer:
-        She sings.
-
-      Read upward, by the admirer:
-        She sings.
-
-      What the complainer has said:
-        I'm sure that she sings.
-
-      What the admirer has said:
-        I'm sure that she sings.
-
-      """,
-  )
-}
-
-test "the partner writes with a denial of mine" with scenarios {
-  expect_conversation(
-    """
-      teach denial pigs will fly before I say
-      down She steals my apples.
-      up She is kind.
-      again
-
-      """,
-    """
-      {greeting}
-      Learned (denial): pigs will fly before I say
-      Added at line 1 (affirmed downward, denied upward): she steals my apples
-      Added at line 3 (denied downward, affirmed upward): she is kind
-      How about this?
-
-      Read downward, by the complainer:
-        1  She steals my apples.
-        2  Pigs will fly before I say
-        3  she is kind.
-
-      Read upward, by the admirer:
-        3  She is kind.
-        2  Pigs will fly before I say
-        1  she steals my apples.
-
-      Read downward, by the complainer:
-        She steals my apples.
-        Pigs will fly before I say
-        she is kind.
-
-      Read upward, by the admirer:
-        She is kind.
-        Pigs will fly before I say
-        she steals my apples.
-
-      What the complainer has said:
-        I'm sure that she steals my apples.
-        I deny that she is kind.
-
-      What the admirer has said:
-        I'm sure that she is kind.
-        I deny that she steals my apples.
-
-      """,
-  )
-}
-
-test "a hinge of mine is tidied, and matched with any apostrophe" with scenarios {
-  expect_conversation(
-    """
-      teach Refusal i won't.
-      teach pretense fool   myself?
-      down She is a witch.
-      reword 3 I WON’T!
-      teach denial I won’t
-
-      """,
-    """
-      {greeting}
-      Learned (refusal): I won't
-      Learned (pretense): fool myself
-      Added at line 1 (affirmed downward, denied upward): she is a witch
-      Both readings hold.
-
-      Read downward, by the complainer:
-        1  She is a witch.
-        2  Fool myself?
-        3  I won't.
-
-      Read upward, by the admirer:
-        3  I won't
-        2  fool myself
-        1  she is a witch.
-      I have that one already (refusal).
-
-      Read downward, by the complainer:
-        She is a witch.
-        Fool myself?
-        I won't.
-
-      Read upward, by the admirer:
-        I won't
-        fool myself
-        she is a witch.
-
-      What the complainer has said:
-        I'm sure that she is a witch.
-
-      What the admirer has said:
-        I deny that she is a witch.
-
-      """,
-  )
-}
-
-test "a connective of mine has its mark, and can dangle" with scenarios {
-  expect_conversation(
-    """
-      teach contrast then again,
-      teach connective and mind you,
-      both we share a hedge
-      both she sings
-      insert 4 And mind you
-
-      """,
-    """
-      {greeting}
-      Learned (contrast): then again,
-      Learned (connective): and mind you,
-      Added at line 1 (affirmed downward, affirmed upward): we share a hedge
-      Added at line 3 (affirmed downward, affirmed upward): she sings
-      Done, but see the flags below. You can edit on, undo, or have me mend it.
-
-      Read downward, by the complainer:
-        1  We share a hedge.
-        2  And mind you,
-        3  she sings.
-        4  And mind you...
-
-      Read upward, by the admirer:
-        4  And mind you,
-        3  she sings.
-        2  And mind you,
-        1  we share a hedge.
-
-      ! Read downward, the poem is left dangling at line 4: "and mind you".
-
-      Read downward, by the complainer:
-        We share a hedge.
-        And mind you,
-        she sings.
-        And mind you...
-
-      Read upward, by the admirer:
-        And mind you,
-        she sings.
-        And mind you,
-        we share a hedge.
-
-      What the complainer has said:
-        I'm sure that we share a hedge.
-        I'm sure that she sings.
-
-      What the admirer has said:
-        I'm sure that she sings.
-        I'm sure that we share a hedge.
-
-      ! Read downward, the poem is left dangling at line 4: "and mind you".
-
-      """,
-    exit_code: 1,
-  )
-}
-
-test "a drop changes the line that had the phrase, and undo puts it back" with scenarios {
-  expect_conversation(
-    """
-      teach doubt I'd be amazed if
-      down She steals my apples.
-      up She is kind.
-      teach denial pigs will fly before I say
-      teach doubt I wouldn't bet that
-      drop i’d be amazed if
-      insert 1 I'd be amazed if
-      undo
-
-      """,
-    """
-      {greeting}
-      Learned (doubt): I'd be amazed if
-      Added at line 1 (affirmed downward, denied upward): she steals my apples
-      Added at line 3 (denied downward, affirmed upward): she is kind
-      Learned (denial): pigs will fly before I say
-      Learned (doubt): I wouldn't bet that
-      Dropped (doubt): I'd be amazed if
-
-      Read downward, by the complainer:
-        1  She steals my apples.
-        2  I wouldn't bet that
-        3  she is kind.
-
-      Read upward, by the admirer:
-        3  She is kind.
-        2  I wouldn't bet that
-        1  she steals my apples.
-      I don't know what that would do to its neighbors. Type phrases for the ones I know.
-      Undone.
-
-      Read downward, by the complainer:
-        1  She steals my apples.
-        2  I'd be amazed if
-        3  she is kind.
-
-      Read upward, by the admirer:
-        3  She is kind.
-        2  I'd be amazed if
-        1  she steals my apples.
-
-      Read downward, by the complainer:
-        She steals my apples.
-        I'd be amazed if
-        she is kind.
-
-      Read upward, by the admirer:
-        She is kind.
-        I'd be amazed if
-        she steals my apples.
-
-      What the complainer has said:
-        I'm sure that she steals my apples.
-        I doubt that she is kind.
-
-      What the admirer has said:
-        I'm sure that she is kind.
-        I doubt that she steals my apples.
-
-      """,
-  )
-}
-
-test "the last pretense is kept until I teach another" with scenarios {
-  expect_conversation(
-    """
-      drop Kid myself?
-      drop pretend
-      drop make believe
-      drop pretend
-      teach refusal I won't
-      down she is a witch
-      teach pretense fool myself
-      drop make believe
-
-      """,
-    """
-      {greeting}
-      Dropped (pretense): kid myself
-      Dropped (pretense): pretend
-      That's my last pretense. Teach me another first.
-      I don't have that phrase.
-      Learned (refusal): I won't
-      Added at line 1 (affirmed downward, denied upward): she is a witch
-      Learned (pretense): fool myself
-      Dropped (pretense): make believe
-
-      Read downward, by the complainer:
-        1  She is a witch.
-        2  Fool myself?
-        3  I won't.
-
-      Read upward, by the admirer:
-        3  I won't
-        2  fool myself
-        1  she is a witch.
-
-      Read downward, by the complainer:
-        She is a witch.
-        Fool myself?
-        I won't.
-
-      Read upward, by the admirer:
-        I won't
-        fool myself
-        she is a witch.
-
-      What the complainer has said:
-        I'm sure that she is a witch.
-
-      What the admirer has said:
-        I deny that she is a witch.
-
-      """,
-  )
-}
-
-test "teach and drop keep the flags, and mend uses a phrase of mine" with scenarios {
-  expect_conversation(
-    """
-      down She steals my apples.
-      up She is kind.
-      delete 2
-      teach denial pigs will fly before I say
-      drop yet
-      mend
-
-      """,
-    """
-      {greeting}
-      Added at line 1 (affirmed downward, denied upward): she steals my apples
-      Added at line 3 (denied downward, affirmed upward): she is kind
-      Done, but see the flags below. You can edit on, undo, or have me mend it.
-
-      Read downward, by the complainer:
-        1  She steals my apples.
-        2  She is kind.
-
-      Read upward, by the admirer:
-        2  She is kind.
-        1  She steals my apples.
-
-      ! Read downward, line 2 is affirmed, but you asked for it to be denied: "she is kind".
-      ! Read upward, line 1 is affirmed, but you asked for it to be denied: "she steals my apples".
-      Learned (denial): pigs will fly before I say
-
-      ! Read downward, line 2 is affirmed, but you asked for it to be denied: "she is kind".
-      ! Read upward, line 1 is affirmed, but you asked for it to be denied: "she steals my apples".
-      Dropped (contrast): yet
-
-      ! Read downward, line 2 is affirmed, but you asked for it to be denied: "she is kind".
-      ! Read upward, line 1 is affirmed, but you asked for it to be denied: "she steals my apples".
-      Mended. Both readings hold.
-
-      Read downward, by the complainer:
-        1  She steals my apples.
-        2  Pigs will fly before I say
-        3  she is kind.
-
-      Read upward, by the admirer:
-        3  She is kind.
-        2  Pigs will fly before I say
-        1  she steals my apples.
-
-      Read downward, by the complainer:
-        She steals my apples.
-        Pigs will fly before I say
-        she is kind.
-
-      Read upward, by the admirer:
-        She is kind.
-        Pigs will fly before I say
-        she steals my apples.
-
-      What the complainer has said:
-        I'm sure that she steals my apples.
-        I deny that she is kind.
-
-      What the admirer has said:
-        I'm sure that she is kind.
-        I deny that she steals my apples.
-
-      """,
-  )
-}
-
 test "my refusal has a capital when it answers a question" with scenarios {
   expect_conversation(
     """
@@ -898,43 +436,6 @@ test "in a flagged poem, a refusal is the only line to get a capital after a que
 
       """,
     exit_code: 1,
-  )
-}
-
-test "a statement that's a phrase of mine is told so, whatever else is wrong with it"
-    with scenarios {
-  expect_conversation(
-    """
-      teach connective and mind you,
-      teach pretense fool myself
-      both and mind you
-      down Fool myself?
-      both she sings
-      reword 1 And mind you
-
-      """,
-    """
-      {greeting}
-      Learned (connective): and mind you,
-      Learned (pretense): fool myself
-      That's one of your phrases, so it can't be a statement.
-      That's one of your phrases, so it can't be a statement.
-      Added at line 1 (affirmed downward, affirmed upward): she sings
-      That's one of your phrases, so it can't be a statement.
-
-      Read downward, by the complainer:
-        She sings.
-
-      Read upward, by the admirer:
-        She sings.
-
-      What the complainer has said:
-        I'm sure that she sings.
-
-      What the admirer has said:
-        I'm sure that she sings.
-
-      """,
   )
 }
 

@@ -65,6 +65,14 @@ pub fn draft(remark: Str, page: Page) -> Text {
 // The reply to an edit that leaves the poem sound.
 pub fn holds(page: Page) -> Text { draft("Both readings hold.", page) }
 
+// The reply to an edit that leaves it broken.
+pub fn flagged(page: Page) -> Text {
+  draft("Done, but see the flags below. You can edit on, undo, or have me mend it.", page)
+}
+
+pub const several_sentences = "One sentence at a time, please: a denial only reaches the first. If that is just one, leave out the stop in its middle."
+pub const leans_back = "That begins with a connective. Please leave the joining to me."
+
 table fates(believers: Believers) -> Str {
   :down    => "(affirmed downward, denied upward)"
   :up      => "(denied downward, affirmed upward)"
@@ -85,6 +93,19 @@ pub fn adds(line: Int, believers: Believers, words: Str) -> Turn {
   ("{believers.name} {words}", added(line, believers, words))
 }
 
+// A new phrase that's learned just as it's typed.
+pub fn teaches(role: Str, phrase: Str) -> Turn {
+  ("teach {role} {phrase}", "Learned ({role}): {phrase}")
+}
+
+// A taught denial comes before the stock ones, so teaching this one settles the partner's choice.
+pub const pigs = "pigs will fly before I say"
+
+pub const apples = "she steals my apples"
+pub const kind = "she is kind"
+pub const says_apples: Turn = ("down She steals my apples.", added(1, :down, apples))
+pub const says_kind: Turn = ("up She is kind.", added(3, :up, kind))
+
 fn capitalized(words: Str) -> Text { words[..1].upper_ascii() + words[1..] }
 
 // A poem of statements that both speakers believe, with no phrases.
@@ -96,5 +117,36 @@ pub fn agreed(statements: [Str]) -> Page {
     upward: lines.reversed().join(" / "),
     complainer: paraphrase.join(" / "),
     admirer: paraphrase.reversed().join(" / "),
+  }
+}
+
+// A complaint above some praise, with one denial between them.
+pub fn disputed(complaint: Str, praise: Str, denial: Str = pigs) -> Page {
+  Page {
+    downward: "{capitalized(complaint)}. / {capitalized(denial)} / {praise}.",
+    upward: "{capitalized(praise)}. / {capitalized(denial)} / {complaint}.",
+    complainer: "I'm sure that {complaint}. / I deny that {praise}.",
+    admirer: "I'm sure that {praise}. / I deny that {complaint}.",
+  }
+}
+
+// A complaint above some praise, once the denial between them has been deleted.
+pub fn undenied(complaint: Str, praise: Str) -> Page {
+  Page {
+    ..agreed([complaint, praise]),
+    flags: [
+      "! Read downward, line 2 is affirmed, but you asked for it to be denied: \"{praise}\".",
+      "! Read upward, line 1 is affirmed, but you asked for it to be denied: \"{complaint}\".",
+    ],
+  }
+}
+
+// The complaint "she is a witch" above a hinge, whose two lines are given for each reading.
+pub fn witch(downward: Str, upward: Str) -> Page {
+  Page {
+    downward: "She is a witch. / {downward}",
+    upward: "{upward} / she is a witch.",
+    complainer: "I'm sure that she is a witch.",
+    admirer: "I deny that she is a witch.",
   }
 }
