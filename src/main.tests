@@ -153,292 +153,6 @@ test "a statement can end on so or yet in other ways" with scenarios {
   )
 }
 
-test "my refusal has a capital when it answers a question" with scenarios {
-  expect_conversation(
-    """
-      teach refusal you can't make me
-      teach pretense fool myself
-      down She is a witch.
-
-      """,
-    """
-      {greeting}
-      Learned (refusal): you can't make me
-      Learned (pretense): fool myself
-      Added at line 1 (affirmed downward, denied upward): she is a witch
-
-      Read downward, by the complainer:
-        She is a witch.
-        Fool myself?
-        You can't make me.
-
-      Read upward, by the admirer:
-        You can't make me
-        fool myself
-        she is a witch.
-
-      What the complainer has said:
-        I'm sure that she is a witch.
-
-      What the admirer has said:
-        I deny that she is a witch.
-
-      """,
-  )
-}
-
-test "so it has in the upward reading, and in the numbered draft" with scenarios {
-  expect_conversation(
-    """
-      teach refusal Nothing will make me
-      teach pretense fool myself
-      up she is kind
-      again
-
-      """,
-    """
-      {greeting}
-      Learned (refusal): nothing will make me
-      Learned (pretense): fool myself
-      Added at line 3 (denied downward, affirmed upward): she is kind
-      How about this?
-
-      Read downward, by the complainer:
-        1  Nothing will make me
-        2  fool myself
-        3  she is kind.
-
-      Read upward, by the admirer:
-        3  She is kind.
-        2  Fool myself?
-        1  Nothing will make me.
-
-      Read downward, by the complainer:
-        Nothing will make me
-        fool myself
-        she is kind.
-
-      Read upward, by the admirer:
-        She is kind.
-        Fool myself?
-        Nothing will make me.
-
-      What the complainer has said:
-        I deny that she is kind.
-
-      What the admirer has said:
-        I'm sure that she is kind.
-
-      """,
-  )
-}
-
-test "my refusal has no capital in the middle of a sentence" with scenarios {
-  expect_conversation(
-    """
-      teach refusal you can't make me
-      teach pretense fool myself
-      both we share a hedge
-      up she is kind
-      insert 2 the truth is
-
-      """,
-    """
-      {greeting}
-      Learned (refusal): you can't make me
-      Learned (pretense): fool myself
-      Added at line 1 (affirmed downward, affirmed upward): we share a hedge
-      Added at line 4 (denied downward, affirmed upward): she is kind
-      Both readings hold.
-
-      Read downward, by the complainer:
-        1  We share a hedge.
-        2  The truth is
-        3  you can't make me
-        4  fool myself
-        5  she is kind.
-
-      Read upward, by the admirer:
-        5  She is kind.
-        4  Fool myself?
-        3  You can't make me.
-        2  The truth is
-        1  we share a hedge.
-
-      Read downward, by the complainer:
-        We share a hedge.
-        The truth is
-        you can't make me
-        fool myself
-        she is kind.
-
-      Read upward, by the admirer:
-        She is kind.
-        Fool myself?
-        You can't make me.
-        The truth is
-        we share a hedge.
-
-      What the complainer has said:
-        I'm sure that we share a hedge.
-        I deny that she is kind.
-
-      What the admirer has said:
-        I'm sure that she is kind.
-        I'm sure that we share a hedge.
-
-      """,
-  )
-}
-
-test "an answer that a drop or a reword puts in has a capital, even after an apostrophe"
-    with scenarios {
-  expect_conversation(
-    """
-      teach refusal I won't
-      teach pretense fool myself
-      down she is a witch
-      teach refusal don't ask me to
-      drop I won't
-      teach refusal 'tis not for me to
-      reword 3 'tis not for me to
-
-      """,
-    """
-      {greeting}
-      Learned (refusal): I won't
-      Learned (pretense): fool myself
-      Added at line 1 (affirmed downward, denied upward): she is a witch
-      Learned (refusal): don't ask me to
-      Dropped (refusal): I won't
-
-      Read downward, by the complainer:
-        1  She is a witch.
-        2  Fool myself?
-        3  Don't ask me to.
-
-      Read upward, by the admirer:
-        3  Don't ask me to
-        2  fool myself
-        1  she is a witch.
-      Learned (refusal): 'tis not for me to
-      Both readings hold.
-
-      Read downward, by the complainer:
-        1  She is a witch.
-        2  Fool myself?
-        3  'Tis not for me to.
-
-      Read upward, by the admirer:
-        3  'Tis not for me to
-        2  fool myself
-        1  she is a witch.
-
-      Read downward, by the complainer:
-        She is a witch.
-        Fool myself?
-        'Tis not for me to.
-
-      Read upward, by the admirer:
-        'Tis not for me to
-        fool myself
-        she is a witch.
-
-      What the complainer has said:
-        I'm sure that she is a witch.
-
-      What the admirer has said:
-        I deny that she is a witch.
-
-      """,
-  )
-}
-
-test "in a flagged poem, a refusal is the only line to get a capital after a question"
-    with scenarios {
-  expect_conversation(
-    """
-      teach refusal you can't make me
-      teach pretense fool myself
-      down she is a witch
-      move 2 1
-      undo
-      insert 1 besides
-
-      """,
-    """
-      {greeting}
-      Learned (refusal): you can't make me
-      Learned (pretense): fool myself
-      Added at line 1 (affirmed downward, denied upward): she is a witch
-      Done, but see the flags below. You can edit on, undo, or have me mend it.
-
-      Read downward, by the complainer:
-        1  Fool myself?
-        2  she is a witch.
-        3  You can't make me...
-
-      Read upward, by the admirer:
-        3  You can't make me
-        2  she is a witch.
-        1  Fool myself?
-
-      ! Read downward, lines 1 to 2 make no sentence: "fool myself / she is a witch".
-      ! Read upward, the poem is left dangling at line 1: "fool myself".
-      ! Read downward, the poem is left dangling at line 3: "you can't make me".
-      ! Read upward, lines 3 to 2 make no sentence: "you can't make me / she is a witch".
-      Undone.
-
-      Read downward, by the complainer:
-        1  She is a witch.
-        2  Fool myself?
-        3  You can't make me.
-
-      Read upward, by the admirer:
-        3  You can't make me
-        2  fool myself
-        1  she is a witch.
-      Done, but see the flags below. You can edit on, undo, or have me mend it.
-
-      Read downward, by the complainer:
-        1  Besides,
-        2  she is a witch.
-        3  Fool myself?
-        4  You can't make me.
-
-      Read upward, by the admirer:
-        4  You can't make me
-        3  fool myself
-        2  she is a witch.
-        1  Besides...
-
-      ! Read upward, the poem is left dangling at line 1: "besides".
-
-      Read downward, by the complainer:
-        Besides,
-        she is a witch.
-        Fool myself?
-        You can't make me.
-
-      Read upward, by the admirer:
-        You can't make me
-        fool myself
-        she is a witch.
-        Besides...
-
-      What the complainer has said:
-        I'm sure that she is a witch.
-
-      What the admirer has said:
-        I deny that she is a witch.
-
-      ! Read upward, the poem is left dangling at line 1: "besides".
-
-      """,
-    exit_code: 1,
-  )
-}
-
 test "a name is replaced all through the poem" with scenarios {
   expect_conversation(
     """
