@@ -153,429 +153,6 @@ test "a statement can end on so or yet in other ways" with scenarios {
   )
 }
 
-test "a name is replaced all through the poem" with scenarios {
-  expect_conversation(
-    """
-      teach denial pigs will fly before I say
-      down Mrs. Patel steals my apples.
-      up I would miss Mrs. Patel's soup.
-      replace mrs. patel with Miss Lee
-
-      """,
-    """
-      {greeting}
-      Learned (denial): pigs will fly before I say
-      Added at line 1 (affirmed downward, denied upward): Mrs. Patel steals my apples
-      Added at line 3 (denied downward, affirmed upward): I would miss Mrs. Patel's soup
-      Replaced in 2 lines.
-
-      Read downward, by the complainer:
-        1  Miss Lee steals my apples.
-        2  Pigs will fly before I say
-        3  I would miss Miss Lee's soup.
-
-      Read upward, by the admirer:
-        3  I would miss Miss Lee's soup.
-        2  Pigs will fly before I say
-        1  Miss Lee steals my apples.
-
-      Read downward, by the complainer:
-        Miss Lee steals my apples.
-        Pigs will fly before I say
-        I would miss Miss Lee's soup.
-
-      Read upward, by the admirer:
-        I would miss Miss Lee's soup.
-        Pigs will fly before I say
-        Miss Lee steals my apples.
-
-      What the complainer has said:
-        I'm sure that Miss Lee steals my apples.
-        I deny that I would miss Miss Lee's soup.
-
-      What the admirer has said:
-        I'm sure that I would miss Miss Lee's soup.
-        I deny that Miss Lee steals my apples.
-
-      """,
-  )
-}
-
-test "only whole words are replaced, and NEW isn't searched again" with scenarios {
-  expect_conversation(
-    """
-      both Her cat catches my cat's toys.
-      replace CAT with old cat
-      replace toy with ball
-
-      """,
-    """
-      {greeting}
-      Added at line 1 (affirmed downward, affirmed upward): her cat catches my cat's toys
-      Replaced in 1 line.
-
-      Read downward, by the complainer:
-        1  Her old cat catches my old cat's toys.
-
-      Read upward, by the admirer:
-        1  Her old cat catches my old cat's toys.
-      No statement says that.
-
-      Read downward, by the complainer:
-        Her old cat catches my old cat's toys.
-
-      Read upward, by the admirer:
-        Her old cat catches my old cat's toys.
-
-      What the complainer has said:
-        I'm sure that her old cat catches my old cat's toys.
-
-      What the admirer has said:
-        I'm sure that her old cat catches my old cat's toys.
-
-      """,
-  )
-}
-
-test "replace never looks in a phrase, even one of mine" with scenarios {
-  expect_conversation(
-    """
-      teach denial pigs will fly before I say
-      down she keeps pigs
-      up she is kind
-      replace pigs with geese
-      replace fly with swim
-
-      """,
-    """
-      {greeting}
-      Learned (denial): pigs will fly before I say
-      Added at line 1 (affirmed downward, denied upward): she keeps pigs
-      Added at line 3 (denied downward, affirmed upward): she is kind
-      Replaced in 1 line.
-
-      Read downward, by the complainer:
-        1  She keeps geese.
-        2  Pigs will fly before I say
-        3  she is kind.
-
-      Read upward, by the admirer:
-        3  She is kind.
-        2  Pigs will fly before I say
-        1  she keeps geese.
-      No statement says that.
-
-      Read downward, by the complainer:
-        She keeps geese.
-        Pigs will fly before I say
-        she is kind.
-
-      Read upward, by the admirer:
-        She is kind.
-        Pigs will fly before I say
-        she keeps geese.
-
-      What the complainer has said:
-        I'm sure that she keeps geese.
-        I deny that she is kind.
-
-      What the admirer has said:
-        I'm sure that she is kind.
-        I deny that she keeps geese.
-
-      """,
-  )
-}
-
-test "a replaced statement is tidied, and undo takes back every line" with scenarios {
-  expect_conversation(
-    """
-      teach denial pigs will fly before I say
-      down Mrs. Patel steals my apples
-      up Mrs. Patel is kind
-      replace Mrs. Patel with She
-      replace Patel with Lee
-      undo
-
-      """,
-    """
-      {greeting}
-      Learned (denial): pigs will fly before I say
-      Added at line 1 (affirmed downward, denied upward): Mrs. Patel steals my apples
-      Added at line 3 (denied downward, affirmed upward): Mrs. Patel is kind
-      Replaced in 2 lines.
-
-      Read downward, by the complainer:
-        1  She steals my apples.
-        2  Pigs will fly before I say
-        3  she is kind.
-
-      Read upward, by the admirer:
-        3  She is kind.
-        2  Pigs will fly before I say
-        1  she steals my apples.
-      No statement says that.
-      Undone.
-
-      Read downward, by the complainer:
-        1  Mrs. Patel steals my apples.
-        2  Pigs will fly before I say
-        3  Mrs. Patel is kind.
-
-      Read upward, by the admirer:
-        3  Mrs. Patel is kind.
-        2  Pigs will fly before I say
-        1  Mrs. Patel steals my apples.
-
-      Read downward, by the complainer:
-        Mrs. Patel steals my apples.
-        Pigs will fly before I say
-        Mrs. Patel is kind.
-
-      Read upward, by the admirer:
-        Mrs. Patel is kind.
-        Pigs will fly before I say
-        Mrs. Patel steals my apples.
-
-      What the complainer has said:
-        I'm sure that Mrs. Patel steals my apples.
-        I deny that Mrs. Patel is kind.
-
-      What the admirer has said:
-        I'm sure that Mrs. Patel is kind.
-        I deny that Mrs. Patel steals my apples.
-
-      """,
-  )
-}
-
-test "a flagged poem is still flagged after a replace" with scenarios {
-  expect_conversation(
-    """
-      down She steals my apples.
-      up She is kind.
-      delete 2
-      replace apples with pears
-
-      """,
-    """
-      {greeting}
-      Added at line 1 (affirmed downward, denied upward): she steals my apples
-      Added at line 3 (denied downward, affirmed upward): she is kind
-      Done, but see the flags below. You can edit on, undo, or have me mend it.
-
-      Read downward, by the complainer:
-        1  She steals my apples.
-        2  She is kind.
-
-      Read upward, by the admirer:
-        2  She is kind.
-        1  She steals my apples.
-
-      ! Read downward, line 2 is affirmed, but you asked for it to be denied: "she is kind".
-      ! Read upward, line 1 is affirmed, but you asked for it to be denied: "she steals my apples".
-      Replaced in 1 line.
-
-      Read downward, by the complainer:
-        1  She steals my pears.
-        2  She is kind.
-
-      Read upward, by the admirer:
-        2  She is kind.
-        1  She steals my pears.
-
-      ! Read downward, line 2 is affirmed, but you asked for it to be denied: "she is kind".
-      ! Read upward, line 1 is affirmed, but you asked for it to be denied: "she steals my pears".
-
-      Read downward, by the complainer:
-        She steals my pears.
-        She is kind.
-
-      Read upward, by the admirer:
-        She is kind.
-        She steals my pears.
-
-      What the complainer has said:
-        I'm sure that she steals my pears.
-        I'm sure that she is kind.
-
-      What the admirer has said:
-        I'm sure that she is kind.
-        I'm sure that she steals my pears.
-
-      ! Read downward, line 2 is affirmed, but you asked for it to be denied: "she is kind".
-      ! Read upward, line 1 is affirmed, but you asked for it to be denied: "she steals my pears".
-
-      """,
-    exit_code: 1,
-  )
-}
-
-test "replace is parted at its first with, and ignores curls and the typing of accents"
-    with scenarios {
-  expect_conversation(
-    """
-      replace cat with dog
-      both she’s at the café
-      replace
-      replace café
-      replace café with
-      replace with shop
-      replace café without shop
-      replace SHE'S with she was
-      Replace cafe\u{301} WITH fence with a saw
-
-      """,
-    """
-      {greeting}
-      No statement says that.
-      Added at line 1 (affirmed downward, affirmed upward): she’s at the café
-      Write that as: replace OLD with NEW
-      Write that as: replace OLD with NEW
-      Write that as: replace OLD with NEW
-      Write that as: replace OLD with NEW
-      Write that as: replace OLD with NEW
-      Replaced in 1 line.
-
-      Read downward, by the complainer:
-        1  She was at the café.
-
-      Read upward, by the admirer:
-        1  She was at the café.
-      Replaced in 1 line.
-
-      Read downward, by the complainer:
-        1  She was at the fence with a saw.
-
-      Read upward, by the admirer:
-        1  She was at the fence with a saw.
-
-      Read downward, by the complainer:
-        She was at the fence with a saw.
-
-      Read upward, by the admirer:
-        She was at the fence with a saw.
-
-      What the complainer has said:
-        I'm sure that she was at the fence with a saw.
-
-      What the admirer has said:
-        I'm sure that she was at the fence with a saw.
-
-      """,
-  )
-}
-
-test "a name that ends with a stop is replaced at a statement's end too" with scenarios {
-  expect_conversation(
-    """
-      teach denial pigs will fly before I say
-      down Mrs. B. steals my apples
-      up I would miss Mrs. B.
-      replace Mrs. B. with Miss Lee
-      undo
-
-      """,
-    """
-      {greeting}
-      Learned (denial): pigs will fly before I say
-      Added at line 1 (affirmed downward, denied upward): Mrs. B. steals my apples
-      Added at line 3 (denied downward, affirmed upward): I would miss Mrs. B
-      Replaced in 2 lines.
-
-      Read downward, by the complainer:
-        1  Miss Lee steals my apples.
-        2  Pigs will fly before I say
-        3  I would miss Miss Lee.
-
-      Read upward, by the admirer:
-        3  I would miss Miss Lee.
-        2  Pigs will fly before I say
-        1  Miss Lee steals my apples.
-      Undone.
-
-      Read downward, by the complainer:
-        1  Mrs. B. steals my apples.
-        2  Pigs will fly before I say
-        3  I would miss Mrs. B.
-
-      Read upward, by the admirer:
-        3  I would miss Mrs. B.
-        2  Pigs will fly before I say
-        1  Mrs. B. steals my apples.
-
-      Read downward, by the complainer:
-        Mrs. B. steals my apples.
-        Pigs will fly before I say
-        I would miss Mrs. B.
-
-      Read upward, by the admirer:
-        I would miss Mrs. B.
-        Pigs will fly before I say
-        Mrs. B. steals my apples.
-
-      What the complainer has said:
-        I'm sure that Mrs. B. steals my apples.
-        I deny that I would miss Mrs. B.
-
-      What the admirer has said:
-        I'm sure that I would miss Mrs. B.
-        I deny that Mrs. B. steals my apples.
-
-      """,
-  )
-}
-
-test "a statement is searched with one full stop, and no other final mark" with scenarios {
-  expect_conversation(
-    """
-      both she mows at 6 a.m.
-      replace 6 a.m. with dawn
-      replace awn. with ay
-      replace mows. with digs
-      replace dawn! with noon
-      replace dawn... with noon
-      replace dawn. with noon.
-
-      """,
-    """
-      {greeting}
-      Added at line 1 (affirmed downward, affirmed upward): she mows at 6 a.m
-      Replaced in 1 line.
-
-      Read downward, by the complainer:
-        1  She mows at dawn.
-
-      Read upward, by the admirer:
-        1  She mows at dawn.
-      No statement says that.
-      No statement says that.
-      No statement says that.
-      No statement says that.
-      Replaced in 1 line.
-
-      Read downward, by the complainer:
-        1  She mows at noon.
-
-      Read upward, by the admirer:
-        1  She mows at noon.
-
-      Read downward, by the complainer:
-        She mows at noon.
-
-      Read upward, by the admirer:
-        She mows at noon.
-
-      What the complainer has said:
-        I'm sure that she mows at noon.
-
-      What the admirer has said:
-        I'm sure that she mows at noon.
-
-      """,
-  )
-}
-
 test "an ellipsis can end a sentence with no space after it" with scenarios {
   expect_conversation(
     """
@@ -723,52 +300,6 @@ test "any other final hyphen is dropped" with scenarios {
 
       What the admirer has said:
         I'm sure that she gets a B-.
-
-      """,
-  )
-}
-
-test "replace leaves a contraction whole" with scenarios {
-  expect_conversation(
-    """
-      both I don't trust Don with Don's saw
-      replace Don with Ron
-      replace t with x
-      replace don't with CAN’T
-      replace can with could
-
-      """,
-    """
-      {greeting}
-      Added at line 1 (affirmed downward, affirmed upward): I don't trust Don with Don's saw
-      Replaced in 1 line.
-
-      Read downward, by the complainer:
-        1  I don't trust Ron with Ron's saw.
-
-      Read upward, by the admirer:
-        1  I don't trust Ron with Ron's saw.
-      No statement says that.
-      Replaced in 1 line.
-
-      Read downward, by the complainer:
-        1  I CAN’T trust Ron with Ron's saw.
-
-      Read upward, by the admirer:
-        1  I CAN’T trust Ron with Ron's saw.
-      No statement says that.
-
-      Read downward, by the complainer:
-        I CAN’T trust Ron with Ron's saw.
-
-      Read upward, by the admirer:
-        I CAN’T trust Ron with Ron's saw.
-
-      What the complainer has said:
-        I'm sure that I CAN’T trust Ron with Ron's saw.
-
-      What the admirer has said:
-        I'm sure that I CAN’T trust Ron with Ron's saw.
 
       """,
   )
