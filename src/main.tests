@@ -12,7 +12,7 @@ pub fn expect_run(typed: Str, printed: Str, exit_code: Int) {
   })
 }
 
-test "a whole conversation" with scenarios {
+test "a short conversation prints its replies, both poems and both paraphrases" with scenarios {
   with_tool(() => {
     expect run_command("", input: "up She is kind.\n\ndown She steals my apples.\n").stdout == """
       {greeting}
@@ -51,11 +51,25 @@ test "each line is answered as it arrives, and quit doesn't wait for more" with 
   })
 }
 
-test "no input makes no poem, and an argument is refused" with scenarios {
+test "no input makes no poem" with scenarios { expect_run("", "", exit_code: 0) }
+
+test "--help prints the usage, and exits with 0" with scenarios {
+  usage = """
+    usage: hedge
+    Write a poem that complains about a neighbor when it's read downward, and praises her when it's
+    read upward. Run it, and type help.
+      -h, --help
+
+    """
   with_tool(() => {
-    expect run_command("") == CommandResult { stdout: "{greeting}\n" }
-    expect run_command("poem.txt").exit_code == 2
-    expect run_command("--help").stdout.contains("usage")
+    expect run_command("--help") == CommandResult { stdout: usage }
+  })
+}
+
+test "a file name as an argument is refused, and exits with 2" with scenarios {
+  with_tool(() => {
+    refused = run_command("poem.txt")
+    expect refused.exit_code == 2 and refused.stdout == "" and refused.stderr.contains("operands")
   })
 }
 

@@ -1,6 +1,8 @@
 // Adding a statement, and saying it again.
 import server/scenarios
-import ./transcripts { added, adds, agreed, draft, expect_conversation, holds, said_again }
+import ./transcripts {
+  Page, added, adds, agreed, draft, expect_conversation, holds, said_again, shown,
+}
 
 test "the reply to a statement shows the words that went in" with scenarios {
   expect_conversation(
@@ -59,6 +61,24 @@ test "an apostrophe in another place makes another statement" with scenarios {
   page = agreed([one_cat, two_cats])
   expect_conversation(
     [adds(1, :both, one_cat), adds(3, :both, two_cats), ("delete 2", holds(page))],
+    page,
+  )
+}
+
+test "a statement that neither speaker believes gets a hinge on each side" with scenarios {
+  lines = "I will not / pretend / she is a witch. / Pretend? / I will not."
+  denial = "I deny that she is a witch."
+  page = Page { downward: lines, upward: lines, complainer: denial, admirer: denial }
+  expect_conversation(
+    [
+      ("drop I refuse to", "Dropped (refusal): I refuse to"),
+      ("drop I would rather not", "Dropped (refusal): I would rather not"),
+      ("drop I see no reason to", "Dropped (refusal): I see no reason to"),
+      ("drop make believe", "Dropped (pretense): make believe"),
+      ("drop kid myself", "Dropped (pretense): kid myself"),
+      ("neither She is a witch.", added(3, :neither, "she is a witch")),
+      ("show", shown(page)),
+    ],
     page,
   )
 }

@@ -1,8 +1,8 @@
 // Replacing a word or a name.
 import server/scenarios
 import ./transcripts {
-  Page, added, adds, agreed, apples, disputed, draft, expect_conversation, flagged, kind, pigs,
-  says_apples, says_kind, teaches, undenied,
+  Page, added, adds, agreed, apples, disputed, draft, expect_conversation, flagged, is_a_phrase,
+  kind, pigs, says_apples, says_kind, teaches, undenied,
 }
 
 const not_found = "No statement says that."
@@ -138,6 +138,22 @@ test "a statement is searched with one full stop, and no other final mark" with 
       ("replace dawn! with noon", not_found),
       ("replace dawn... with noon", not_found),
       ("replace dawn. with noon.", one_changed(page)),
+    ],
+    page,
+  )
+}
+
+test "replace can't make a repeat or a phrase, but a statement can become what another was"
+    with scenarios {
+  page = disputed("her old cat yowls", "her old old cat yowls")
+  expect_conversation(
+    [
+      teaches("denial", pigs),
+      adds(1, :down, "her cat yowls"),
+      adds(3, :up, "her old cat yowls"),
+      ("replace old cat with CAT", "Lines 1 and 3 would say the same thing."),
+      ("replace her old cat yowls with {pigs}", "I can't change line 3. {is_a_phrase}"),
+      ("replace cat with old cat", two_changed(page)),
     ],
     page,
   )

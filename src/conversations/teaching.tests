@@ -1,11 +1,9 @@
 // Teaching and dropping phrases.
 import server/scenarios
 import ./transcripts {
-  Page, added, adds, agreed, apples, disputed, draft, expect_conversation, flagged, holds, kind,
-  pigs, says_apples, says_kind, teaches, undenied, witch, with_flags,
+  Page, added, adds, agreed, apples, disputed, draft, expect_conversation, flagged, holds,
+  is_a_phrase, kind, pigs, says_apples, says_kind, teaches, undenied, witch, with_flags,
 }
-
-const is_a_phrase = "That's one of your phrases, so it can't be a statement."
 
 test "teach says why it refuses a phrase, and a statement can't be one that it took"
     with scenarios {

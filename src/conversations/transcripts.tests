@@ -4,7 +4,7 @@
 import ../main
 import ../statements { Believers }
 
-// A line that's typed, and the reply to it.
+// A line that's typed, and the reply to it. That's empty if there's none.
 pub type Turn = (Text, Text)
 
 // The input ends after the turns, so the page is then printed as a clean copy.
@@ -57,6 +57,9 @@ fn Page.clean_copy(self) -> Text {
   if @downward.is_empty() { "" } else { @in_full(is_numbered: false) + "\n" }
 }
 
+// The reply to show.
+pub fn shown(page: Page) -> Text { page.in_full(is_numbered: true) }
+
 // A remark, and then the numbered poems and any flags.
 pub fn draft(remark: Str, page: Page) -> Text {
   with_flags("{remark}{page.poems(is_numbered: true)}", page)
@@ -71,6 +74,7 @@ pub fn flagged(page: Page) -> Text {
 }
 
 pub const several_sentences = "One sentence at a time, please: a denial only reaches the first. If that is just one, leave out the stop in its middle."
+pub const is_a_phrase = "That's one of your phrases, so it can't be a statement."
 pub const leans_back = "That begins with a connective. Please leave the joining to me."
 
 table fates(believers: Believers) -> Str {

@@ -1,8 +1,8 @@
 // The guesses about a statement's words: whether it's plain, how it ends, and how it begins.
 import server/scenarios
 import ./transcripts {
-  Turn, added, adds, agreed, disputed, draft, expect_conversation, holds, pigs, said_again,
-  several_sentences, teaches,
+  Page, Turn, added, adds, agreed, disputed, draft, expect_conversation, holds, leans_back, pigs,
+  said_again, several_sentences, teaches,
 }
 
 const dangles = "That ends on a connective, so a reading could be left dangling."
@@ -51,6 +51,39 @@ test "an ellipsis can end a sentence with no space after it" with scenarios {
       ("reword 1 Dr. He's dog barks", holds(page)),
     ],
     page,
+  )
+}
+
+test "a statement with two faults is refused for the one that's looked for first" with scenarios {
+  expect_conversation(
+    [
+      ("both is she \u{1b} kind?", "That has a character that I can't print."),
+      ("both She sings. Is she kind?", "I can't deny a question. Please make it a statement."),
+      ("both But she sings. She digs", several_sentences),
+      ("both But she sings and", leans_back),
+      ("both Besides, she sings and", dangles),
+    ],
+    Page {},
+  )
+}
+
+test "a fourth stop can end a sentence, and a quoted stop needs no other" with scenarios {
+  shouted = Page {
+    downward: `She shouts "Stop!"`,
+    upward: `She shouts "Stop!"`,
+    complainer: `I'm sure that she shouts "Stop!"`,
+    admirer: `I'm sure that she shouts "Stop!"`,
+  }
+
+  expect_conversation(
+    [
+      ("both she is.... unusual", several_sentences),
+      ("both she mows at 6 a.m.... Ann weeps", several_sentences),
+      adds(1, :both, "she is....unusual"),
+      ("undo", "Undone."),
+      (`both She shouts "Stop!"`, added(1, :both, `she shouts "Stop!"`)),
+    ],
+    shouted,
   )
 }
 
