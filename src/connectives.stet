@@ -8,8 +8,13 @@ const conjunctions: List<Text> = [
   "and", "but", "or", "nor", "because", "although", "unless", "whereas", "if", "whether",
 ]
 
+// As in "But she sings". Other conjunctions can open a plain statement: "if it rains she sings".
+pub fn opens_with_conjunction(bare: [Text]) -> Bool {
+  bare is ["and" | "but" | "or" | "nor" | "yet", ..]
+}
+
 // As in "Besides, she sings", but not "Besides the cat, she has a dog".
-pub fn opens_with_connective(words: Str) -> Bool {
+pub fn opens_with_stock_connective(words: Str) -> Bool {
   opening = unicode.split_prefix_where(words, c => not is_pause(c)).0
   bare = bare_words(opening)
   Stock.all.any(
@@ -17,9 +22,14 @@ pub fn opens_with_connective(words: Str) -> Bool {
   )
 }
 
+// The caller has the bare words already, and they're slow to find.
+pub fn ends_on_connective(words: Str, bare: [Text]) -> Bool {
+  ends_unfinished(bare) or hangs_on_so_or_yet(words, bare)
+}
+
 // Most phrases can end a sentence ("she is vain, I suspect"), unless they're all that there is of
 // its last clause ("she is vain, and I suspect").
-pub fn ends_unfinished(bare: [Text]) -> Bool {
+fn ends_unfinished(bare: [Text]) -> Bool {
   if Stock.all.any(phrase => bare_words(phrase.words) == bare) { return true }
 
   var rest = bare
@@ -47,7 +57,7 @@ fn final_lead_in(bare: [Text]) -> Stock? {
 }
 
 // As in "she sings, yet", "she sings—so" and "she sings and so", but not "I told her so".
-pub fn hangs_on_so_or_yet(words: Str, bare: [Text]) -> Bool {
+fn hangs_on_so_or_yet(words: Str, bare: [Text]) -> Bool {
   if bare is not [.., "so" | "yet"] { return false }
 
   joint = joint_before_last_word(words).replace("--", "—")

@@ -31,7 +31,12 @@ pub fn is_capitalized(letters: Str) -> Bool {
   unicode.is_upper(first) and (letters.char_count() == 1 or letters != unicode.upper(letters))
 }
 
-// Writes each ellipsis between two words as "... ", so that its own spaces can't decide anything.
+// Some text to judge. Making one evens out its ellipses, so their spaces can't decide any guess.
+pub type Prose { text: Text }
+
+pub fn Prose.new(words: Str) -> Prose { Prose { text: with_ellipses_spaced(words) } }
+
+// Writes each ellipsis between two words as "... ".
 fn with_ellipses_spaced(text: Str) -> Text {
   (opening, rest) = unicode.split_prefix_where(text, is_space_or_mark)
   (middle, ending) = unicode.split_suffix_where(rest, is_space_or_mark)
@@ -59,19 +64,17 @@ fn closes_pause(text: Str) -> Bool {
 }
 
 // As in (is she kind?), but not: she asks "why?"
-pub fn is_question(typed: Str) -> Bool {
-  text = with_ellipses_spaced(typed)
-  ending = unicode.split_suffix_where(text, c => is_stop(c) or is_closing_mark(c)).1
-  has_quotation = text.cut(' ').1 is some(rest)
+pub fn Prose.is_question(self) -> Bool {
+  ending = unicode.split_suffix_where(@text, c => is_stop(c) or is_closing_mark(c)).1
+  has_quotation = @text.cut(' ').1 is some(rest)
     and unicode.words(rest).any(word => word.char_list() is [first, ..] and is_opening_mark(first))
-  text.ends_with("?") or (ending.has('?') and not has_quotation)
+  @text.ends_with("?") or (ending.has('?') and not has_quotation)
 }
 
-pub fn has_several(typed: Str) -> Bool {
-  text = with_ellipses_spaced(typed)
-  if text.cut(';').1 is some(rest) and not bare_words(rest).is_empty() { return true }
+pub fn Prose.has_several_sentences(self) -> Bool {
+  if @text.cut(';').1 is some(rest) and not bare_words(rest).is_empty() { return true }
 
-  words = unicode.words(text)
+  words = unicode.words(@text)
   for at in 1..words.size {
     if ends_sentence(words[at - 1], next: without_opening_marks(words[at])) { return true }
   }
@@ -81,15 +84,35 @@ pub fn has_several(typed: Str) -> Bool {
 
 fn ends_sentence(word: Str, next: Str) -> Bool {
   (unquoted, closers) = unicode.split_suffix_where(word, is_closing_mark)
-  (marked, stops) = unicode.split_suffix_where(unquoted, is_stop)
+  (before, stops) = unicode.split_suffix_where(unquoted, is_stop)
   if stops.is_empty() { return false }
 
-  // A sentence can go on after a quotation or a pause: she shouts "Stop!" at my cat
   has_capital = is_capitalized(split_opener(next).0)
-  if not closers.is_empty() or stops is "..." | "…" { return has_capital }
-  if not stops.ends_with(".") or (stops.ends_with("...") and has_capital) { return true }
+  match ending_of(stops, is_quoted: not closers.is_empty()) {
+    :quoted | :ellipsis => has_capital
+    :ellipsis_and_stop => has_capital or full_stop_ends_sentence(before, next)
+    :full_stop => full_stop_ends_sentence(before, next)
+    :other_stop => true
+  }
+}
 
-  stem = unicode.lower(without_opening_marks(marked))
+// How a word ends, if it has some stops.
+type Ending =
+  | quoted             // A sentence can go on after this: she shouts "Stop!" at my cat
+  | ellipsis           // It can after this too: she is... unusual
+  | ellipsis_and_stop  // With a fourth stop, it's judged as both: she mows at 6 a.m.... Ann weeps
+  | full_stop          // This may only belong to an abbreviation.
+  | other_stop
+
+fn ending_of(stops: Str, is_quoted: Bool) -> Ending {
+  if is_quoted { return :quoted }
+  if stops is "..." | "…" { return :ellipsis }
+  if stops.ends_with("...") { return :ellipsis_and_stop }
+  if stops.ends_with(".") { :full_stop } else { :other_stop }
+}
+
+fn full_stop_ends_sentence(before: Str, next: Str) -> Bool {
+  stem = unicode.lower(without_opening_marks(before))
   is_house_number = stem == "no" and next.get(0) is some(first) and first.is_digit()
   if titles.has(stem) or is_house_number { return false }
 

@@ -1,9 +1,9 @@
 // Tidies what the writer typed into the words of a statement or a phrase, or says why it won't do.
 import unicode
 import ./characters { is_accent, is_final_mark, is_hyphen }
-import ./connectives { ends_unfinished, hangs_on_so_or_yet, opens_with_connective }
+import ./connectives
 import ./phrases { Mark, bare_words }
-import ./sentences
+import ./sentences { Prose }
 
 // Why some words can't follow "it is untrue that", or can't end a poem.
 pub table NotPlain  | message: Str {
@@ -17,17 +17,25 @@ pub table NotPlain  | message: Str {
 
 // Tidies what the writer typed into a statement's words.
 pub fn parse_words(typed: Str) -> Text {
-  spaced = printable(typed)
-  words = without_ending(spaced, is_final_mark)
-  bare = bare_words(words)
-  [first, ..] = bare else fail NotPlain.no_words
-  if sentences.is_question(words) { fail NotPlain.question }
-  if sentences.has_several(words) { fail NotPlain.several_sentences }
-  if first is "and" | "but" | "or" | "nor" | "yet" { fail NotPlain.leans_back }
-  if ends_unfinished(bare) or hangs_on_so_or_yet(words, bare) { fail NotPlain.dangles }
-  if opens_with_connective(words) { fail NotPlain.leans_back }
-
+  words = without_ending(printable(typed), is_final_mark)
+  if first_fault(words) is some(fault) { fail fault }
   with_ordinary_opening(words)
+}
+
+// Words can have several faults, and the writer is told only of the first, so this order picks the
+// reply. "But she sings and" leans back, while "Besides, she sings and" dangles, as does a stock
+// phrase by itself, such as "Besides".
+fn first_fault(words: Str) -> NotPlain? {
+  bare = bare_words(words)
+  if bare.is_empty() { return :no_words }
+
+  prose = Prose(words)
+  if prose.is_question() { return :question }
+  if prose.has_several_sentences() { return :several_sentences }
+  if connectives.opens_with_conjunction(bare) { return :leans_back }
+  if connectives.ends_on_connective(words, bare) { return :dangles }
+  if connectives.opens_with_stock_connective(words) { return :leans_back }
+  none
 }
 
 // Tidies a phrase in the same way, and returns its words and its mark. It needn't be a sentence.
@@ -35,7 +43,7 @@ pub fn parse_phrase(typed: Str) -> (Text, Mark) {
   spaced = printable(typed)
   words = without_ending(spaced, c => is_final_mark(c) or c == '?')
   if bare_words(words).is_empty() { fail NotPlain.no_words }
-  if sentences.has_several(words) { fail NotPlain.several_sentences }
+  if Prose(words).has_several_sentences() { fail NotPlain.several_sentences }
 
   mark: Mark = if spaced.ends_with(",") { "," } else if spaced.ends_with(":") { ":" } else { "" }
   (with_ordinary_opening(words), mark)

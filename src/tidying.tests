@@ -69,6 +69,10 @@ test "the partner's own phrases can't be left hanging at either end" {
   expect parse_words("Besides, she sings") fails :leans_back
 }
 
+test "a stock connective by itself is told that it dangles, and not that it leans back" {
+  expect parse_words(each("Besides", "all the same,")) fails :dangles
+}
+
 test "a question is refused in quotation marks too" {
   expect parse_words(each(`"Is she kind?"`, "(is she kind?)")) fails :question
 }
