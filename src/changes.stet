@@ -57,7 +57,7 @@ pub spec fn is_filed(
       and new_book.entries == book.entries + [last]
     :drop(typed) => book.find_typed(typed) is some(phrase)
       and new_book.entries == book.entries.filter(entry => entry.phrase != phrase)
-      and partner.is_replaced(poem, phrase, new_book, new_poem)
+      and partner.is_dropped_from_poem(poem, phrase, new_book, new_poem)
     else => new_book == book
   }
 }
@@ -152,8 +152,8 @@ pub fn apply(edit poem: Poem, edit book: Phrasebook, change: Change, seed: Int) 
   }
 }
 
-// What a change makes, or none if it's refused. This lets a claim speak of apply.
-pub fn applied(poem: Poem, book: Phrasebook, change: Change, seed: Int) -> (Poem, Phrasebook)? {
+// What a change makes, or none if it's refused. It's only here so that a claim can speak of apply.
+pub fn outcome(poem: Poem, book: Phrasebook, change: Change, seed: Int) -> (Poem, Phrasebook)? {
   proved require has_no_repeats(poem.statements)
 
   var new_poem = copy poem, new_book = copy book
@@ -165,7 +165,7 @@ fn edited(poem: Poem, by_hand: Edit, book: Phrasebook) -> Poem {
   claim if succeeds and has_no_repeats(poem.statements) { has_no_repeats(result.statements) }
   claim if succeeds and poem.fits(book) { result.fits(book) }
 
-  Poem.of(edits.applied(poem.lines(), by_hand, book))
+  Poem.of(edits.apply(poem.lines(), by_hand, book))
 }
 
 fn teach(poem: Poem, edit book: Phrasebook, taught: Taught) -> Text {
@@ -205,7 +205,7 @@ fn drop_phrase(edit poem: Poem, edit book: Phrasebook, typed: Str, seed: Int) ->
     fail Objection { message: "That's my last {phrase.role().name}. Teach me another first." }
   }
 
-  partner.replace_dropped(edit poem, phrase, book, seed)
+  partner.drop_from_poem(edit poem, phrase, book, seed)
   proof paraphrases.same_roles_say_the_same(old poem, poem)
   "Dropped ({phrase.role().name}): {phrase.words()}"
 }

@@ -1,30 +1,33 @@
 // Each test has an answer that depends on the difference between two kinds of character.
 import ./phrasebooks { key_of }
 import ./searches { Search }
-import ./tidying { parse_words }
+import ./tidying { tidy_statement }
 import ./verses { full_stop }
 
 test "the usual hyphen and dashes are pauses" {
   mark = each("-", "–", "—")
-  expect parse_words("she sings{mark}") == "she sings"
-  expect parse_words("Besides{mark} she sings") fails :leans_back
+  expect tidy_statement("she sings{mark}") == "she sings"
+  expect tidy_statement("Besides{mark} she sings") fails :leans_back
 }
 
 test "a rare hyphen or dash is no pause, though it can leave a statement hanging on so" {
   mark = each("‐", "‑", "‒", "―")
-  for words in ["she sings{mark}", "Besides{mark} she sings"] { expect parse_words(words) == words }
-  expect parse_words("she sings{mark} so") fails :dangles
+  for words in ["she sings{mark}", "Besides{mark} she sings"] {
+    expect tidy_statement(words) == words
+  }
+
+  expect tidy_statement("she sings{mark} so") fails :dangles
 }
 
 test "an exclamation mark is a final mark, but no pause" {
-  expect parse_words("she sings!") == "she sings"
-  expect parse_words(`"Besides!" she sings`) == `"Besides!" she sings`
-  expect parse_words(`"Besides," she sings`) fails :leans_back
+  expect tidy_statement("she sings!") == "she sings"
+  expect tidy_statement(`"Besides!" she sings`) == `"Besides!" she sings`
+  expect tidy_statement(`"Besides," she sings`) fails :leans_back
 }
 
 test "an opening curl parts a statement's words, but is an apostrophe in matching a phrase" {
-  expect parse_words("Or’s dog barks") == "Or’s dog barks"
-  expect parse_words("Or‘s dog barks") fails :leans_back
+  expect tidy_statement("Or’s dog barks") == "Or’s dog barks"
+  expect tidy_statement("Or‘s dog barks") fails :leans_back
   expect key_of("“I won{each("'", "‘", "’")}t”") == ["i", "won't"]
 }
 
@@ -34,14 +37,14 @@ test "a stop stands in for the full stop only inside an English quotation mark" 
 }
 
 test "a quoted ellipsis can end a sentence, but doesn't stand in for the full stop" {
-  expect parse_words(`she says "hm…" Ann weeps`) fails :several_sentences
+  expect tidy_statement(`she says "hm…" Ann weeps`) fails :several_sentences
   expect full_stop(`she says "hm…"`) == "."
 }
 
 test "a vowel sign is part of its letter in a search, but not in an initial" {
   expect not Search("र").is_in("रा")
-  expect parse_words("she met र.म. at noon") == "she met र.म. at noon"
-  expect parse_words("she met रा.म. at noon") fails :several_sentences
+  expect tidy_statement("she met र.म. at noon") == "she met र.म. at noon"
+  expect tidy_statement("she met रा.म. at noon") fails :several_sentences
 }
 
 test "every curl in a text is straightened, and nothing else changes" {

@@ -69,7 +69,7 @@ fn first_word(text: Str) -> (Str, Str) {
 }
 
 pub fn parse_statement_words(typed: Str, book: Phrasebook) -> Text {
-  tidying.parse_words(typed) catch e {
+  tidying.tidy_statement(typed) catch e {
     // Many phrases aren't plain statements, but the better reason is that it's a phrase.
     fail if book.find_typed(typed) is some(:taught(_)) {
       is_a_phrase()
@@ -90,7 +90,7 @@ fn is_a_phrase() -> Objection {
   Objection { message: "That's one of your phrases, so it can't be a statement." }
 }
 
-pub fn parse_phrase(typed: Str, book: Phrasebook) -> Phrase {
+pub fn look_up_phrase(typed: Str, book: Phrasebook) -> Phrase {
   claim if succeeds { book.has(result) }
 
   book.find_typed(typed) else fail Objection {
@@ -130,7 +130,7 @@ fn parse_lesson(operands: Str) -> Taught {
   form = "teach KIND PHRASE"
   (kind, typed) = first_word(operands)
   role = Role.from_name(kind.lower_ascii()) else fail usage(form)
-  (words, mark) = tidying.parse_phrase(typed) catch e {
+  (words, mark) = tidying.tidy_phrase(typed) catch e {
     fail if e is :no_words { usage(form) } else { Objection { message: e.message } }
   }
 

@@ -4,7 +4,7 @@ import ./phrasebooks { Phrasebook }
 import ./poems { Line, times_written }
 import ./statements { Statement }
 
-pub fn applied(take lines: List<Line>, by_hand: Edit, book: Phrasebook) -> List<Line> {
+pub fn apply(take lines: List<Line>, by_hand: Edit, book: Phrasebook) -> List<Line> {
   // No edit makes a statement appear twice.
   claim if succeeds {
     every said: Statement {
@@ -18,7 +18,7 @@ pub fn applied(take lines: List<Line>, by_hand: Edit, book: Phrasebook) -> List<
 
   match by_hand {
     :insert(number, typed) => {
-      phrase = commands.parse_phrase(typed, book)
+      phrase = commands.look_up_phrase(typed, book)
       lines.insert(position(number, lines.size + 1), :phrase(phrase))
     }
     :delete(number) => _ = lines.remove(position(number, lines.size))
@@ -53,7 +53,7 @@ fn position(number: Int, last: Int) -> Size {
 
 // A statement keeps its believers.
 fn reworded(lines: [Line], at: Size, typed: Str, book: Phrasebook) -> Line {
-  :statement(earlier) = lines[at] else return :phrase(commands.parse_phrase(typed, book))
+  :statement(earlier) = lines[at] else return :phrase(commands.look_up_phrase(typed, book))
   statement = Statement { ..earlier, words: commands.parse_statement_words(typed, book) }
   commands.refuse_if_phrase(statement.words, book)
   twin = lines.find_where(line => line is :statement(other) and other.has_words_of(statement))

@@ -1,6 +1,6 @@
 import ./samples { apples, kind, link, said, shortest, stock }
 
-fn edited(by_hand: Edit) -> List<Line> { applied(shortest().lines(), by_hand, stock()) }
+fn edited(by_hand: Edit) -> List<Line> { apply(shortest().lines(), by_hand, stock()) }
 
 test "each edit does what it says" {
   expect edited(:insert(1, "but")) == [link(:but), apples(), link(:untrue), kind()]
@@ -18,7 +18,7 @@ test "a line outside the poem is refused" {
   by_hand = each(Edit.delete(number), :move(number, 1), :move(1, number), :swap(1, number))
   expect edited(by_hand) fails Objection { message: "That needs a line number from 1 to 3." }
   expect edited(:insert(5, "but")) fails Objection { .. }
-  expect applied([], :delete(1), stock()) fails Objection {
+  expect apply([], :delete(1), stock()) fails Objection {
     message: "There are no lines to edit yet.",
   }
 }

@@ -153,12 +153,17 @@ pub fn compose(statements: [Statement], book: Phrasebook, seed: Int) -> Poem {
 }
 
 // Each line that had the phrase has one of the same role from the phrasebook, and no other changes.
-pub spec fn is_replaced(before: Poem, dropped: Phrase, book: Phrasebook, after: Poem) -> Bool {
+pub spec fn is_dropped_from_poem(
+  before: Poem,
+  dropped: Phrase,
+  book: Phrasebook,
+  after: Poem,
+) -> Bool {
   after.statements == before.statements
-    and every gap, run in before.gaps { is_replaced_in(run, dropped, book, after.gaps[gap]) }
+    and every gap, run in before.gaps { is_dropped_from_run(run, dropped, book, after.gaps[gap]) }
 }
 
-spec fn is_replaced_in(
+spec fn is_dropped_from_run(
   before: [Phrase],
   dropped: Phrase,
   book: Phrasebook,
@@ -174,23 +179,23 @@ spec fn is_replaced_in(
 }
 
 // Gives each line that has a dropped phrase another of the same role.
-pub fn replace_dropped(edit poem: Poem, dropped: Phrase, book: Phrasebook, seed: Int) {
-  claim is_replaced(old poem, dropped, book, poem)
+pub fn drop_from_poem(edit poem: Poem, dropped: Phrase, book: Phrasebook, seed: Int) {
+  claim is_dropped_from_poem(old poem, dropped, book, poem)
 
   var palette = Palette(poem, book, seed)
   for gap in 0..poem.gaps.size {
     // The gaps above this one are done, and the rest are untouched.
     invariant every done in 0..gap {
-      is_replaced_in((old poem).gaps[done], dropped, book, poem.gaps[done])
+      is_dropped_from_run((old poem).gaps[done], dropped, book, poem.gaps[done])
     }
 
-    poem.set_gap(gap, replaced_in(poem.gaps[gap], dropped, edit palette))
+    poem.set_gap(gap, run_after_drop(poem.gaps[gap], dropped, edit palette))
   }
 }
 
-fn replaced_in(run: [Phrase], dropped: Phrase, edit palette: Palette) -> List<Phrase> {
+fn run_after_drop(run: [Phrase], dropped: Phrase, edit palette: Palette) -> List<Phrase> {
   claim identical(palette.book, old palette.book)
-  claim is_replaced_in(run, dropped, palette.book, result)
+  claim is_dropped_from_run(run, dropped, palette.book, result)
 
   run.map(phrase => if phrase == dropped { palette.pick(dropped.role()) } else { phrase })
 }

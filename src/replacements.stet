@@ -6,7 +6,8 @@ import ./poems { Poem }
 import ./statements { Statement, first_repeat, has_no_repeats }
 import ./tidying
 
-// A statement has OLD if the sentence that the writer sees has it, full stop and all.
+// A statement has OLD if its words have it, with one full stop after them. That's so even where no
+// stop is printed, as in: she shouts "Stop!"
 spec fn has_old(statement: Statement, replacement: Replacement) -> Bool {
   replacement.search.is_in(with_stop(statement.words))
 }
@@ -24,7 +25,7 @@ fn outcome(statement: Statement, replacement: Replacement) -> Statement? {
   if not replacement.search.is_in(sentence) { return statement }
 
   typed = replacement.search.replaced(sentence, replacement.substitute)
-  words = tidying.parse_words(typed) catch _ { return none }
+  words = tidying.tidy_statement(typed) catch _ { return none }
   Statement { words, believers: statement.believers }
 }
 

@@ -41,6 +41,10 @@ test "OLD is found however it's spaced or pasted, but its punctuation counts" {
   session.expect_refused("replace {sought} with x", "No statement says that.")
 }
 
+test "a statement is searched with a full stop even where none is printed" {
+  expect words_after(`she shouts "Stop!"`, `replace "Stop!". with loudly`) == "she shouts loudly"
+}
+
 test "NEW goes in as it was typed, and then the whole statement is tidied" {
   expect words_after("Pat likes Pat", "replace pat with The Cat") == "the Cat likes The Cat"
   expect words_after("she likes Pat", "replace she with i") == "I likes Pat"

@@ -25,7 +25,7 @@ spec fn made_by(history: [Change]) -> (Poem, Phrasebook)? {
   last = history.last() else return blank()
   (poem, book) = try made_by(history[..history.size - 1])
   if has_no_repeats(poem.statements) {
-    changes.applied(poem, book, last, history.size - 1)
+    changes.outcome(poem, book, last, history.size - 1)
   } else {
     none
   }

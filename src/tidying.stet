@@ -16,7 +16,7 @@ pub table NotPlain  | message: Str {
 }
 
 // Tidies what the writer typed into a statement's words.
-pub fn parse_words(typed: Str) -> Text {
+pub fn tidy_statement(typed: Str) -> Text {
   words = without_ending(printable(typed), is_final_mark)
   if first_fault(words) is some(fault) { fail fault }
   with_ordinary_opening(words)
@@ -39,7 +39,7 @@ fn first_fault(words: Str) -> NotPlain? {
 }
 
 // Tidies a phrase in the same way, and returns its words and its mark. It needn't be a sentence.
-pub fn parse_phrase(typed: Str) -> (Text, Mark) {
+pub fn tidy_phrase(typed: Str) -> (Text, Mark) {
   spaced = printable(typed)
   words = without_ending(spaced, c => is_final_mark(c) or c == '?')
   if bare_words(words).is_empty() { fail NotPlain.no_words }

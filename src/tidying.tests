@@ -1,9 +1,9 @@
 import random
 
 test "a statement is stored as it would be written in the middle of a sentence" {
-  expect parse_words("  She steals \t my apples. ") == "she steals my apples"
-  expect parse_words("She's kind!") == "she's kind"
-  expect parse_words("i'm fond of her…") == "I'm fond of her"
+  expect tidy_statement("  She steals \t my apples. ") == "she steals my apples"
+  expect tidy_statement("She's kind!") == "she's kind"
+  expect tidy_statement("i'm fond of her…") == "I'm fond of her"
 }
 
 test "names, shouts and abbreviations are kept" {
@@ -14,30 +14,32 @@ test "names, shouts and abbreviations are kept" {
     "SHE SHOUTS",
     "Éloïse calls me “dear”",
   )
-  expect parse_words(words) == words
+  expect tidy_statement(words) == words
 }
 
 test "an accent is stored in one way, however it's typed" {
-  expect parse_words(each("À la mode is her way", "A\u{300} la mode is her way"))
+  expect tidy_statement(each("À la mode is her way", "A\u{300} la mode is her way"))
     == "À la mode is her way"
 
   // This accent has no single character, and it's still part of the first word.
-  expect parse_words("i\u{307}pek sings") == "i\u{307}pek sings"
+  expect tidy_statement("i\u{307}pek sings") == "i\u{307}pek sings"
 }
 
 test "words that can end a sentence aren't taken for connectives" {
   words = each("I told her so", "she knows that", "she is vain, I suspect", "she stole my land")
-  expect parse_words(words) == words
+  expect tidy_statement(words) == words
 }
 
 test "what a denial couldn't attach to is refused" {
-  expect parse_words(each("", " ... ", "***")) fails :no_words
-  expect parse_words("she \u{1b}[2J sings") fails :unprintable
-  expect parse_words(each("is she kind?", "is she kind?!")) fails :question
-  expect parse_words(each("She sings. She dances.", "she sings; I weep")) fails :several_sentences
-  expect parse_words(each("she said no. I wept", "so do I. We sing")) fails :several_sentences
-  expect parse_words(each("so do i. we sing", "i. a")) fails :several_sentences
-  expect parse_words("But she sings") fails :leans_back
+  expect tidy_statement(each("", " ... ", "***")) fails :no_words
+  expect tidy_statement("she \u{1b}[2J sings") fails :unprintable
+  expect tidy_statement(each("is she kind?", "is she kind?!")) fails :question
+  expect tidy_statement(
+    each("She sings. She dances.", "she sings; I weep")
+  ) fails :several_sentences
+  expect tidy_statement(each("she said no. I wept", "so do I. We sing")) fails :several_sentences
+  expect tidy_statement(each("so do i. we sing", "i. a")) fails :several_sentences
+  expect tidy_statement("But she sings") fails :leans_back
 }
 
 test "a second sentence is refused, even if the first has an unusual ending" {
@@ -47,43 +49,43 @@ test "a second sentence is refused, even if the first has an unusual ending" {
     `She shouts "Stop!" She throws things.`,
     "She sings.She dances.",
   )
-  expect parse_words(words) fails :several_sentences
+  expect tidy_statement(words) fails :several_sentences
 }
 
 test "a statement that would dangle is refused" {
   words = each("she sings and", "she sings, BUT...", "I say it is untrue that", "The truth is")
-  expect parse_words(words) fails :dangles
+  expect tidy_statement(words) fails :dangles
 }
 
 test "a conjunction is noticed without a space beside it" {
-  expect parse_words(
+  expect tidy_statement(
     each("she sings—and", "she sings...but", "she sings,or", "she sings &")
   ) fails :dangles
-  expect parse_words("But,she sings") fails :leans_back
+  expect tidy_statement("But,she sings") fails :leans_back
 }
 
 test "the partner's own phrases can't be left hanging at either end" {
   words =
     each("she sings, and another thing", "she sings, and yet", "she is rude, but the truth is")
-  expect parse_words(words) fails :dangles
-  expect parse_words("Besides, she sings") fails :leans_back
+  expect tidy_statement(words) fails :dangles
+  expect tidy_statement("Besides, she sings") fails :leans_back
 }
 
 test "a stock connective by itself is told that it dangles, and not that it leans back" {
-  expect parse_words(each("Besides", "all the same,")) fails :dangles
+  expect tidy_statement(each("Besides", "all the same,")) fails :dangles
 }
 
 test "a question is refused in quotation marks too" {
-  expect parse_words(each(`"Is she kind?"`, "(is she kind?)")) fails :question
+  expect tidy_statement(each(`"Is she kind?"`, "(is she kind?)")) fails :question
 }
 
 test "the initial A keeps its capital" {
-  expect parse_words("A. J. Lee is her lodger") == "A. J. Lee is her lodger"
+  expect tidy_statement("A. J. Lee is her lodger") == "A. J. Lee is her lodger"
 }
 
 test "an opening initial or abbreviation stays as it was typed, whatever its letter" {
   letter = each("ABCDEFGHIJKLMNOPQRSTUVWXYZabcdefghijklmnopqrstuvwxyz".char_list())
-  expect parse_words("{letter}.J. Lee sings") == "{letter}.J. Lee sings"
+  expect tidy_statement("{letter}.J. Lee sings") == "{letter}.J. Lee sings"
 }
 
 // Every run of up to three of these.
@@ -103,8 +105,8 @@ fn endings() -> List<Text> {
 // A statement and a phrase are tidied alike, and tidying them again changes nothing.
 fn expect_tidied(typed: Str, tidy: Str) {
   for words in [typed, tidy] {
-    expect parse_words(words) == tidy
-    expect parse_phrase(words).0 == tidy
+    expect tidy_statement(words) == tidy
+    expect tidy_phrase(words).0 == tidy
   }
 }
 
@@ -122,8 +124,8 @@ test "any other last word loses them all" {
 }
 
 test "a phrase has its mark after a minus" {
-  expect parse_phrase("I give it a B-,") == ("I give it a B-", ",")
-  expect parse_phrase("I give it a B-?") == ("I give it a B-", "")
+  expect tidy_phrase("I give it a B-,") == ("I give it a B-", ",")
+  expect tidy_phrase("I give it a B-?") == ("I give it a B-", "")
 }
 
 // The first words that tidying changes, as they're typed and as they're then stored.
@@ -152,8 +154,8 @@ test "any other mark there leaves it an ordinary word" {
 }
 
 test "tidy words stay as they are" (typed: Text) {
-  words = parse_words(typed) catch _ { return }
-  expect parse_words(words) == words
+  words = tidy_statement(typed) catch _ { return }
+  expect tidy_statement(words) == words
 }
 
 // Random text seldom has the words and marks that tidying looks at.
@@ -190,11 +192,11 @@ const awkward_pieces: List<Text> = [
 ]
 
 fn expect_tidying_settles(typed: Str) {
-  (phrase, mark) = parse_phrase(typed) catch _ { return }
-  expect parse_phrase(phrase + mark) == (phrase, mark)
+  (phrase, mark) = tidy_phrase(typed) catch _ { return }
+  expect tidy_phrase(phrase + mark) == (phrase, mark)
 
-  words = parse_words(typed) catch _ { return }
-  expect parse_words(words) == words
+  words = tidy_statement(typed) catch _ { return }
+  expect tidy_statement(words) == words
 }
 
 test "so do those that are made of awkward pieces" (seed: Int) {
