@@ -68,7 +68,18 @@ fn first_word(text: Str) -> (Str, Str) {
   (word, unicode.trim(rest))
 }
 
-pub fn parse_statement_words(typed: Str, book: Phrasebook) -> Text {
+// Tidies a statement's words, and refuses them if they aren't plain or are a phrase.
+pub fn statement_words(typed: Str, book: Phrasebook) -> Text {
+  claim if succeeds { not book.has_words(result) }
+
+  words = plain_words(typed, book)
+  refuse_if_phrase(words, book)
+  words
+}
+
+// This refuses only words that aren't plain, and the phrasebook just picks the reason. That's
+// enough for a new statement, since changes.apply is proved to refuse one that's a phrase.
+fn plain_words(typed: Str, book: Phrasebook) -> Text {
   tidying.tidy_statement(typed) catch e {
     // Many phrases aren't plain statements, but the better reason is that it's a phrase.
     fail if book.find_typed(typed) is some(:taught(_)) {
@@ -141,7 +152,7 @@ pub fn parse(line: Str, book: Phrasebook) -> Command {
   (word, rest) = first_word(line)
   verb = word.trim_suffix(":").lower_ascii()
   if Believers.from_name(verb) is some(believers) {
-    return :change(:say(Statement { words: parse_statement_words(rest, book), believers }))
+    return :change(:say(Statement { words: plain_words(rest, book), believers }))
   }
 
   if parse_edit(verb, rest) is some(by_hand) { return :change(:by_hand(by_hand)) }

@@ -54,8 +54,7 @@ fn position(number: Int, last: Int) -> Size {
 // A statement keeps its believers.
 fn reworded(lines: [Line], at: Size, typed: Str, book: Phrasebook) -> Line {
   :statement(earlier) = lines[at] else return :phrase(commands.look_up_phrase(typed, book))
-  statement = Statement { ..earlier, words: commands.parse_statement_words(typed, book) }
-  commands.refuse_if_phrase(statement.words, book)
+  statement = Statement { ..earlier, words: commands.statement_words(typed, book) }
   twin = lines.find_where(line => line is :statement(other) and other.has_words_of(statement))
   if twin is some(other_at) and other_at != at {
     fail Objection { message: "Line {other_at + 1} already says that." }

@@ -109,7 +109,5 @@ fn new_words(words: Str, replacement: Replacement, book: Phrasebook) -> Text {
   if not replacement.search.is_in(sentence) { return words }
 
   typed = replacement.search.replaced(sentence, replacement.substitute)
-  tidied = commands.parse_statement_words(typed, book)
-  commands.refuse_if_phrase(tidied, book)
-  tidied
+  commands.statement_words(typed, book)
 }
