@@ -3,10 +3,10 @@
 import unicode
 import ./phrases { Stock }
 import ./sessions { Session }
+import ./typing { session_after, statement_words }
 
 fn is_taken(words: Str) -> Bool {
-  var session = Session()
-  _ = session.answer("down she digs")
+  var session = session_after(["down she digs"])
   before = session.poem
 
   var reworded = copy session
@@ -233,8 +233,7 @@ test "a phrase's words are taken where they're part of the statement" {
 }
 
 fn clean_copy_after(line: Str) -> List<Text> {
-  var session = Session()
-  _ = session.answer("down she sings")
+  var session = session_after(["down she sings"])
   session.answer(line).lines + session.answer("quit").lines
 }
 
@@ -298,33 +297,28 @@ const typings: List<List<Text>> = [
   [","],
 ]
 
-fn words_in(session: Session) -> List<Text> {
-  session.poem.statements.map(statement => statement.words).sorted()
-}
-
 test "a statement is repeated just if it's the same but for its capitals and curls" {
   (first, second) = (each(typings), each(typings))
   (before, after) = each(("", "9 cats are hers"), ("her cat", "s yowl"), ("she says “no", "”"))
   for one in first {
     for other in second {
       (earlier, later) = ("{before}{one}{after}", "{before.upper_ascii()}{other}{after}")
-      var said = Session()
-      for line in ["both she digs", "down {earlier}"] { _ = said.answer(line) }
+      var said = session_after(["both she digs", "down {earlier}"])
       var reworded = copy said
-      kept = words_in(said)
+      kept = statement_words(said).sorted()
 
       _ = said.answer("up {later}")
       _ = reworded.answer("reword 1 {later}")
       if first == second {
-        expect words_in(said) == ["she digs", later].sorted()
-        expect words_in(reworded) == kept
+        expect statement_words(said).sorted() == ["she digs", later].sorted()
+        expect statement_words(reworded).sorted() == kept
       } else {
-        expect words_in(said) == ["she digs", earlier, later].sorted()
-        expect words_in(reworded) == [earlier, later].sorted()
+        expect statement_words(said).sorted() == ["she digs", earlier, later].sorted()
+        expect statement_words(reworded).sorted() == [earlier, later].sorted()
       }
 
       _ = said.answer("undo")
-      expect words_in(said) == kept
+      expect statement_words(said).sorted() == kept
     }
   }
 }

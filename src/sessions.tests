@@ -1,21 +1,16 @@
 import ./phrases { Stock }
 import ./samples
-
-fn after(lines: [Str]) -> Session {
-  var session = Session()
-  for line in lines { _ = session.answer(line) }
-  session
-}
+import ./typing { session_after }
 
 test "saying a statement again changes who believes it" {
-  var session = after(["down she sings"])
+  var session = session_after(["down she sings"])
   expect session.answer("both She SINGS!").lines
     == ["We had that one. It's now at line 1 (affirmed downward, affirmed upward): she SINGS"]
   expect session.poem.lines() == [samples.said(:both, "she SINGS")]
 }
 
 test "a statement isn't repeated if its accents are typed another way" {
-  var session = after(["both she digs", "down Éloïse sings"])
+  var session = session_after(["both she digs", "down Éloïse sings"])
   expect session.answer("both E\u{301}loi\u{308}se sings").lines[0].starts_with("We had that one.")
   expect session.poem.statements.size == 2
   expect session.answer("reword 1 E\u{301}loi\u{308}se sings").lines
@@ -23,14 +18,14 @@ test "a statement isn't repeated if its accents are typed another way" {
 }
 
 test "a character that can't be seen doesn't make a new statement" {
-  var session = after(["down she sings"])
+  var session = session_after(["down she sings"])
   expect session.answer("up she\u{200b} sings").lines[0].starts_with("We had that one.")
   _ = session.answer(each("up \u{200b}", "up she digs and\u{ad}"))
   expect session.poem.statements.size == 1
 }
 
 test "a line that can't be obeyed gets a reason, and changes nothing" {
-  var session = after(["down she sings"])
+  var session = session_after(["down she sings"])
   before = session.poem
   expect session.answer("up she sings and").lines
     == ["That ends on a connective, so a reading could be left dangling."]
@@ -43,7 +38,9 @@ test "an empty poem isn't shown" {
   expect session.answer("show").lines == ["There's no poem yet. Try: down she steals my apples"]
 }
 
-fn with_shortest() -> Session { after(["down she steals my apples", "up she is kind"]) }
+fn with_shortest() -> Session {
+  session_after(["down she steals my apples", "up she is kind"])
+}
 
 test "a flag stays until the poem is right again" {
   var session = with_shortest()
@@ -99,13 +96,13 @@ test "mend repairs what's flagged, and keeps the writer's other edits" {
 }
 
 test "again finds other ways to write the poem" {
-  var session = after(["down a", "down b", "up c", "up d"]), drafts = Set<List<Text>>()
+  var session = session_after(["down a", "down b", "up c", "up d"]), drafts = Set<List<Text>>()
   for _ in 0..5 { drafts.add(session.answer("again").lines) }
   expect drafts.size == 5
 }
 
 test "again with no statements is refused, so undo still takes back the change before it" {
-  var session = after(["both she sings", "insert 1 and", "delete 2"])
+  var session = session_after(["both she sings", "insert 1 and", "delete 2"])
   expect session.answer("again").lines == ["Give me some statements first."]
   expect session.poem.lines() == [samples.link(:plain_and)]
   _ = session.answer("undo")

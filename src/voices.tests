@@ -2,22 +2,15 @@
 import ./phrases { Stock, Role }
 import ./samples { stock }
 import ./sessions { Session }
-
-fn after(lines: [Str]) -> Session {
-  var session = Session()
-  for line in lines { _ = session.answer(line) }
-  session
-}
-
-fn Session.words(self) -> List<Text> { @poem.lines().map(line => line.words()) }
+import ./typing { line_words, session_after }
 
 test "a dropped phrase is unknown until that's undone" {
   phrase = each(Stock.all)
-  var session = after(["both she sings", "insert 1 {phrase.words}"])
+  var session = session_after(["both she sings", "insert 1 {phrase.words}"])
   before = session
   expect session.answer("drop {phrase.words.upper_ascii()}?").lines[0]
     == "Dropped ({phrase.role.name}): {phrase.words}"
-  expect not session.words().has(phrase.words)
+  expect not line_words(session).has(phrase.words)
   expect not session.answer("phrases").lines.has("  {phrase.words}")
   expect session.answer("{each("insert", "reword")} 1 {phrase.words}").lines[0]
     .starts_with("I don't know what that would do")
@@ -28,15 +21,15 @@ test "a dropped phrase is unknown until that's undone" {
 }
 
 test "a drop changes each line that had the phrase, and no other, even in a flagged poem" {
-  var session = after(["both she sings", "insert 1 but", "insert 1 yet", "insert 4 but"])
+  var session = session_after(["both she sings", "insert 1 but", "insert 1 yet", "insert 4 but"])
   _ = session.answer("drop all the same")
   reply = session.answer("drop but")
-  expect session.words() == ["yet", "yet", "she sings", "yet"]
+  expect line_words(session) == ["yet", "yet", "she sings", "yet"]
   expect reply.lines.has("  4  Yet...") and reply.warnings.size == 3
 }
 
 test "a drop that changes no line prints no poem" {
-  var session = after(["both she sings"])
+  var session = session_after(["both she sings"])
   expect session.answer("drop Besides,").lines == ["Dropped (connective): besides"]
   expect session.answer(each("drop", "drop she sings")).lines == ["I don't have that phrase."]
 }
@@ -50,12 +43,13 @@ test "the last phrase of a kind is kept" {
 }
 
 test "the partner doesn't write what's dropped" {
-  var session = after(["drop pretend", "drop kid myself", "down a", "down b", "down c", "again"])
-  expect session.words().count(words => words == "make believe") == 3
+  var session =
+    session_after(["drop pretend", "drop kid myself", "down a", "down b", "down c", "again"])
+  expect line_words(session).count(words => words == "make believe") == 3
 }
 
 test "the same statements are refused after a drop" {
-  var session = after(["drop besides", "drop the truth is", "drop it is untrue that"])
+  var session = session_after(["drop besides", "drop the truth is", "drop it is untrue that"])
   words = each("Besides, she hums", "the truth is", "I say it is untrue that")
   var fresh = Session()
   expect session.answer("both {words}") == fresh.answer("both {words}")
@@ -63,7 +57,7 @@ test "the same statements are refused after a drop" {
 }
 
 fn reply_to(line: Str, earlier: [Str] = []) -> Text {
-  var session = after(earlier)
+  var session = session_after(earlier)
   session.answer(line).lines.join("\n")
 }
 
@@ -115,13 +109,14 @@ test "an apostrophe inside a word still makes a difference" {
 }
 
 test "a dropped phrase can be taught as another kind" {
-  var session = after(["drop yet", "teach denial yet", "up she sings", "reword 1 yet", "delete 2"])
+  var session =
+    session_after(["drop yet", "teach denial yet", "up she sings", "reword 1 yet", "delete 2"])
   expect session.answer("show").lines.has("  I deny that she sings.")
 }
 
 test "a phrase of mine can't be a statement, even if that has another fault" {
   phrase = each("I can't deny", "and mind you", "the truth is", "well now")
-  var session = after(["both she sings", "drop the truth is", "teach assurance {phrase}"])
+  var session = session_after(["both she sings", "drop the truth is", "teach assurance {phrase}"])
   before = session
   typed = each(phrase, "“{phrase.upper_ascii()}!”", "{phrase}?", phrase.replace("'", "‘"))
   expect session.answer(
@@ -132,7 +127,7 @@ test "a phrase of mine can't be a statement, even if that has another fault" {
 
 test "a statement can have a phrase of mine in it, or be one that I've dropped" {
   var session =
-    after(["teach connective mind you,", "teach denial I deny that", "teach hedge I fear"])
+    session_after(["teach connective mind you,", "teach denial I deny that", "teach hedge I fear"])
   _ = session.answer(each("drop I fear", "undo"))
   words = each("mind you, she sings", "she sings, and mind you", "I say I deny that", "I fear")
   expect session.answer("both {words}").lines[0].starts_with("Added")
@@ -140,36 +135,40 @@ test "a statement can have a phrase of mine in it, or be one that I've dropped" 
 
 test "a phrase of mine is kept when the gap that had it is rewritten" {
   lesson = "teach {each("denial", "doubt")} pigs will fly before I say"
-  var session = after([lesson, "down a", "up b", "insert 2 but"])
+  var session = session_after([lesson, "down a", "up b", "insert 2 but"])
   _ = session.answer(each("mend", "again", "down a", "up b", "both c", "neither c"))
-  expect session.words().has("pigs will fly before I say")
+  expect line_words(session).has("pigs will fly before I say")
 }
 
 test "the partner adds no contrast of mine, and leaves the lines that work" {
-  var session = after(["down a", "up b", "teach denial no way", "teach contrast then again"])
-  before = session.words()
+  var session =
+    session_after(["down a", "up b", "teach denial no way", "teach contrast then again"])
+  before = line_words(session)
   for line in ["both c", "both d", "insert 1 and", "mend"] { _ = session.answer(line) }
-  expect session.words()[..3] == before
-  expect not session.words().has("then again")
+  expect line_words(session)[..3] == before
+  expect not line_words(session).has("then again")
 }
 
 test "a dropped phrase gives way to unused ones of mine, but only of its own kind" {
-  var session = after(["teach contrast still", "teach contrast even so", "teach connective also"])
+  var session =
+    session_after(["teach contrast still", "teach contrast even so", "teach connective also"])
   for line in ["insert 1 but", "insert 1 but", "insert 1 but", "drop but"] {
     _ = session.answer(line)
   }
 
-  expect session.words()[..2].sorted() == ["even so", "still"]
-  expect session.words()[2] is "yet" | "all the same"
+  expect line_words(session)[..2].sorted() == ["even so", "still"]
+  expect line_words(session)[2] is "yet" | "all the same"
 }
 
 test "a sentence that opens with a mark and then a space gets no capital" {
   words = each("... you can't make me", "« non »")
-  expect after(["both {words}"]).answer("quit").lines[2] == "  {words}."
-  expect after(["teach refusal {words}", "down she sings"]).answer("quit").lines[4] == "  {words}."
+  expect session_after(["both {words}"]).answer("quit").lines[2] == "  {words}."
+  expect session_after(["teach refusal {words}", "down she sings"]).answer("quit").lines[4]
+    == "  {words}."
 }
 
 test "a first word i is tidied to I, and stays so in the middle of a sentence" {
-  var session = after(["teach hedge i swear", "both i weep", "insert 1 i swear", "insert 1 and"])
+  var session =
+    session_after(["teach hedge i swear", "both i weep", "insert 1 i swear", "insert 1 and"])
   expect session.answer("quit").lines[2..5] == ["  And", "  I swear", "  I weep."]
 }
