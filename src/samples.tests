@@ -1,4 +1,4 @@
-// Short ways to write a poem in a test.
+// Short ways to write a poem, or some words, in a test.
 import ./phrasebooks { Phrasebook }
 import ./phrases { Stock }
 import ./poems { Line, Poem }
@@ -14,3 +14,15 @@ pub fn kind() -> Line { said(:up, "she is kind") }
 
 // The shortest poem that has both a complaint and some praise.
 pub fn shortest() -> Poem { Poem.of([apples(), link(:untrue), kind()]) }
+
+// The pairs of marks that can enclose some words. The first pair is no marks at all.
+pub const enclosures: List<(Text, Text)> = [
+  ("", ""),
+  (`"`, `"`),
+  ("'", "'"),
+  ("“", "”"),
+  ("‘", "’"),
+  ("«", "»"),
+  ("(", ")"),
+  ("[", "]"),
+]

@@ -1,4 +1,7 @@
+// How a statement's or a phrase's words are stored, and which reason is given if they're refused.
+// The guesses behind those reasons are tried in sentences.tests and connectives.tests.
 import random
+import ./typing { session_after }
 
 test "a statement is stored as it would be written in the middle of a sentence" {
   expect tidy_statement("  She steals \t my apples. ") == "she steals my apples"
@@ -25,11 +28,6 @@ test "an accent is stored in one way, however it's typed" {
   expect tidy_statement("i\u{307}pek sings") == "i\u{307}pek sings"
 }
 
-test "words that can end a sentence aren't taken for connectives" {
-  words = each("I told her so", "she knows that", "she is vain, I suspect", "she stole my land")
-  expect tidy_statement(words) == words
-}
-
 test "what a denial couldn't attach to is refused" {
   expect tidy_statement(each("", " ... ", "***")) fails :no_words
   expect tidy_statement("she \u{1b}[2J sings") fails :unprintable
@@ -42,41 +40,8 @@ test "what a denial couldn't attach to is refused" {
   expect tidy_statement("But she sings") fails :leans_back
 }
 
-test "a second sentence is refused, even if the first has an unusual ending" {
-  words = each(
-    "She lives at number 9. She is loud.",
-    "She mows at 6 a.m. She is loud.",
-    `She shouts "Stop!" She throws things.`,
-    "She sings.She dances.",
-  )
-  expect tidy_statement(words) fails :several_sentences
-}
-
-test "a statement that would dangle is refused" {
-  words = each("she sings and", "she sings, BUT...", "I say it is untrue that", "The truth is")
-  expect tidy_statement(words) fails :dangles
-}
-
-test "a conjunction is noticed without a space beside it" {
-  expect tidy_statement(
-    each("she sings—and", "she sings...but", "she sings,or", "she sings &")
-  ) fails :dangles
-  expect tidy_statement("But,she sings") fails :leans_back
-}
-
-test "the partner's own phrases can't be left hanging at either end" {
-  words =
-    each("she sings, and another thing", "she sings, and yet", "she is rude, but the truth is")
-  expect tidy_statement(words) fails :dangles
-  expect tidy_statement("Besides, she sings") fails :leans_back
-}
-
 test "a stock connective by itself is told that it dangles, and not that it leans back" {
   expect tidy_statement(each("Besides", "all the same,")) fails :dangles
-}
-
-test "a question is refused in quotation marks too" {
-  expect tidy_statement(each(`"Is she kind?"`, "(is she kind?)")) fails :question
 }
 
 test "the initial A keeps its capital" {
@@ -151,6 +116,41 @@ test "any other mark there leaves it an ordinary word" {
   for joint in marks + ["--", "---", " -", " & ", " 9", "'s-"] {
     expect_tidied("{typed}{joint}alas she sings", "{stored}{joint}alas she sings")
   }
+}
+
+fn clean_copy_after(line: Str) -> List<Text> {
+  var session = session_after(["down she sings"])
+  session.answer(line).lines + session.answer("quit").lines
+}
+
+// All those in the first two planes, and the tags.
+fn invisible_characters() -> List<Char> {
+  (List.filled_by(0x20000, code => code) + List.filled_by(0x80, at => 0xe0000 + at))
+    .filter_map(code => Char.of(u32(code)))
+    .filter(c => unicode.is_default_ignorable(c) and not c.is_unsafe_to_print())
+}
+
+test "a character that can't be seen makes no difference, wherever it is" {
+  words = each("", "She sings.", "Zoë digs", "she digs and", "she digs. I weep", "is she kind?")
+  expected = clean_copy_after("up {words}")
+  for unseen in invisible_characters() {
+    for at in 0..=words.size {
+      before = words.first_bytes(at)
+      expect clean_copy_after("up {before}{unseen}{words[before.size..]}") == expected
+    }
+  }
+}
+
+test "most emoji, and other scripts, keep the invisible characters that shape them" {
+  words = each(
+    "I \u{2764}\u{fe0f} her",
+    "she is a \u{1f469}\u{1f3fd}\u{200d}\u{1f33e}",
+    "she is my \u{2764}\u{fe0f}\u{200d}\u{1f525}",
+    "she lives at 9\u{fe0f}\u{20e3}",
+    "she flies \u{1f3f4}\u{e0067}\u{e0062}\u{e0077}\u{e006c}\u{e0073}\u{e007f}",
+    "she says \u{645}\u{6cc}\u{200c}\u{631}\u{648}\u{645}",
+  )
+  expect clean_copy_after("up {words}").has("  I'm sure that {words}.")
 }
 
 test "tidy words stay as they are" (typed: Text) {
