@@ -54,7 +54,7 @@ test "a word that only contains a conjunction is taken" {
 const commas_and_dashes: List<Text> = [",", "--", "‒", "–", "—", "―"]
 const hyphens: List<Text> = ["-", "‐", "‑"]
 
-test "so and yet can't end a statement after a comma, a dash or an and" {
+test "a final so or yet is refused after a comma, a dash or an and" {
   (opening, closing) = each(enclosures)
   last = each("so", "Yet", "SO")
   var breaks: List<Text> = [" and ", ", AND ", "—and ", " and... ", " & "]
@@ -68,7 +68,7 @@ test "so and yet can't end a statement after a comma, a dash or an and" {
   }
 }
 
-test "so and yet can end a statement after any other mark" {
+test "a final so or yet is taken after a mark that's no comma, dash, & or semicolon" {
   last = each("so", "yet")
   for joint in joints() + hyphens {
     if commas_and_dashes.has(joint) or joint is " - " | "&" | ";" { continue }

@@ -42,7 +42,7 @@ test "every phrase, and every pair of them, is paraphrased as a listener hears i
   }
 }
 
-test "so is every run of three or four roles" {
+test "every run of three or four roles is paraphrased as a listener hears it" {
   examples = Role.all.filter_map(role => Stock.all.first_where(phrase => phrase.role == role))
   opening = [each(examples), each(examples)]
   for third in examples {
@@ -51,4 +51,6 @@ test "so is every run of three or four roles" {
   }
 }
 
-test "so is any longer run" (run: List<Stock>) { expect_listener_agrees(run) }
+test "any run of stock phrases is paraphrased as a listener hears it" (run: List<Stock>) {
+  expect_listener_agrees(run)
+}

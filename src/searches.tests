@@ -82,7 +82,7 @@ test "a search agrees with trying each place in turn" (
   expect_as_modeled(sought, fillers.flat_map(filler => filler + sought))
 }
 
-test "it agrees for every piece of every short text" {
+test "a search agrees with trying each place in turn, for every piece of every short text" {
   base = Glyph.all.size
   for number in 0..base.pow(4) {
     text = List.filled_by(4, place => Glyph.all[number / base.pow(place) % base])

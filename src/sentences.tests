@@ -4,7 +4,7 @@ import ./samples { enclosures }
 import ./tidying { tidy_statement }
 import ./typing { is_learned, is_taken }
 
-test "a question is refused in quotation marks too" {
+test "a question in quotation marks or brackets is refused as a question" {
   expect tidy_statement(each(`"Is she kind?"`, "(is she kind?)")) fails :question
 }
 
@@ -98,7 +98,7 @@ test "an ellipsis ends a sentence just if the next word has a capital, however i
   }
 }
 
-test "so it does after an abbreviation, or at the end of a quotation" {
+test "after an abbreviation or in a quotation, an ellipsis ends a sentence just before a capital" {
   (before, closing) =
     each(("she mows at 6 a.m.", ""), ("I miss Mrs. B.", ""), (`she says "hm`, `"`))
   expect not is_taken_around_ellipsis(before, "{closing} Ann weeps".trim())

@@ -83,7 +83,7 @@ test "a last word of one letter keeps a single hyphen, and loses any other final
   }
 }
 
-test "any other last word loses them all" {
+test "a last word that isn't a grade loses all its final marks" {
   words = each("she sings", "she can't", "she gets a 9", "she gets an A+", "she gets a B/C", "C")
   for ending in endings() { expect_tidied(words + ending, words) }
 }
@@ -110,7 +110,7 @@ test "a first word stays as typed if a digit, &, /, + or one hyphen follows its 
   }
 }
 
-test "any other mark there leaves it an ordinary word" {
+test "a common first word is still tidied before a mark that doesn't continue a name" {
   (typed, stored) = each(changed_openers())
   marks = ` "#$%'()*,:<=>@[\]^_|~’–—…`.char_list().map(c => "{c}")
   for joint in marks + ["--", "---", " -", " & ", " 9", "'s-"] {
@@ -199,7 +199,7 @@ fn expect_tidying_settles(typed: Str) {
   expect tidy_statement(words) == words
 }
 
-test "so do those that are made of awkward pieces" (seed: Int) {
+test "tidying twice changes nothing, in words that are made of awkward pieces" (seed: Int) {
   var rng = random.new(seed)
   for _ in 0..200 {
     drawn = List.filled_by(1 + rng.below(7), _ => awkward_pieces[rng.below(awkward_pieces.size)])
@@ -207,7 +207,7 @@ test "so do those that are made of awkward pieces" (seed: Int) {
   }
 }
 
-test "so does any character with a joiner after it" {
+test "normalizing twice changes nothing, for any character with a joiner after it" {
   for code in 0..0x20000 {
     c = Char.of(u32(code)) else continue
     tidy = normalized("she {c}\u{200d}")

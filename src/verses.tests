@@ -23,7 +23,7 @@ test "a dangling reading trails off" {
   expect printed([apples(), link(:besides)], :downward) == "She steals my apples. / Besides..."
 }
 
-test "quotation marks and accents are handled" {
+test "a capital goes inside a quotation mark, and only a quoted stop replaces the full stop" {
   expect printed([said(:both, "“éclair” is her word for “Stop!”")], :downward)
     == "“Éclair” is her word for “Stop!”"
   expect printed([said(:both, "3 of the cats are the Lees'")], :downward)

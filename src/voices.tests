@@ -48,7 +48,7 @@ test "the partner doesn't write what's dropped" {
   expect line_words(session).count(words => words == "make believe") == 3
 }
 
-test "the same statements are refused after a drop" {
+test "dropping a stock phrase doesn't change which statements are plain" {
   var session = session_after(["drop besides", "drop the truth is", "drop it is untrue that"])
   words = each("Besides, she hums", "the truth is", "I say it is untrue that")
   var fresh = Session()
@@ -104,7 +104,7 @@ test "a phrase is found however it's typed" {
   expect reply_to("drop {phrase}", [lesson]) == "Dropped (doubt): ça m{taught}étonne"
 }
 
-test "an apostrophe inside a word still makes a difference" {
+test "an apostrophe inside a word makes another phrase" {
   expect reply_to("teach hedge well", ["teach refusal we'll"]) == "Learned (hedge): well"
 }
 

@@ -355,7 +355,7 @@ fn draw_step(edit rng: random.Rng) -> Step {
 }
 
 // A generated list is usually short, and seldom has a reword that's accepted.
-test "that holds through a long session too" (seed: Int) {
+test "someone who only reads the page agrees with the partner through a long session" (seed: Int) {
   var rng = random.new(seed)
   hold_session(List.filled_by(60, _ => draw_step(edit rng)))
 }
@@ -377,7 +377,9 @@ fn Writer.draw_own_step(self, edit rng: random.Rng) -> Step {
   }
 }
 
-test "and through one in which phrases are taught and dropped" (seed: Int) {
+test "someone who only reads the page agrees with the partner as phrases are taught and dropped" (
+  seed: Int,
+) {
   var rng = random.new(seed), writer = Writer {}
   for _ in 0..80 { writer.try_step(writer.draw_own_step(edit rng)) }
   writer.undo_everything()
