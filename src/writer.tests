@@ -213,6 +213,19 @@ fn expect_numbered(page: [Text], clean_copy: [Text]) {
   }
 }
 
+fn expect_same_paraphrases(one: Reply, other: Reply) {
+  for heading in ["What the complainer", "What the admirer"] {
+    expect listener.section(one.lines, heading) == listener.section(other.lines, heading)
+  }
+}
+
+// The reply to show differs from the clean copy only by its numbers.
+fn expect_shown_as_copied(shown: Reply, clean_copy: Reply) {
+  expect_numbered(shown.lines, clean_copy.lines)
+  expect_same_paraphrases(shown, clean_copy)
+  expect shown.warnings == clean_copy.warnings
+}
+
 // The past holds what there was before each change that still stands.
 type Writer {
   session: Session = Session(),
@@ -260,59 +273,80 @@ fn Draft.is_beyond_the_listener(self, step: Step) -> Bool {
     and listener.is_statement(@lines[at])
 }
 
-fn Writer.try_step(edit self, step: Step) {
-  if @draft.is_beyond_the_listener(step) { return }
-
-  before = @session
-  said_before = @session.answer("show").lines
-  reply = @session.answer(@draft.typed(step))
-  expect reports_a_change(reply) == (@session != before)
-
-  shown = @session.answer("show")
-  clean_copy = @session.answer("quit")
-  expect_numbered(shown.lines, clean_copy.lines)
-  for heading in ["What the complainer", "What the admirer"] {
-    expect listener.section(shown.lines, heading) == listener.section(clean_copy.lines, heading)
-    if step is :teach(_) | :drop(_) {
-      expect listener.section(shown.lines, heading) == listener.section(said_before, heading)
-    }
-  }
-
-  if @expected(step, clean_copy.lines) is some(next) {
-    if step is :undo { _ = @past.pop() } else { @past.push(@draft) }
-    earlier = replace(edit @draft, next)
-    @draft.judge_choices(step, earlier)
-    if step is :say(_, topic) {
-      expect reply.lines[0].contains(" at line {@draft.number_of(topic.words())} (")
-      expect reply.lines[0].ends_with("): {topic.words()}")
-    } else if step is :teach(_) | :drop(_) and @draft.lines == earlier.lines {
-      expect reply.lines.size == 1
-    } else {
-      expect_numbered(reply.lines, clean_copy.lines)
-    }
-
-    if step is :replace(sought) {
-      count = if sought is :subject { @draft.asked.size } else { 1 }
-      expect reply.lines[0] == "Replaced in {count.with_noun("line")}."
-    }
-
-    expect reply.warnings == clean_copy.warnings
-  } else {
+// Checks the reply to a step that was obeyed, and that made this draft from the earlier one.
+fn Draft.judge_reply(self, step: Step, earlier: Draft, reply: Reply, clean_copy: Reply) {
+  if step is :say(_, topic) {
+    expect reply.lines[0].contains(" at line {@number_of(topic.words())} (")
+    expect reply.lines[0].ends_with("): {topic.words()}")
+  } else if step is :teach(_) | :drop(_) and @lines == earlier.lines {
     expect reply.lines.size == 1
+  } else {
+    expect_numbered(reply.lines, clean_copy.lines)
   }
 
-  listed = @session.answer("phrases").lines.filter(line => line.starts_with("  "))
-  expect listed.map(line => line.lower_ascii()) == @draft.book.listing()
+  if step is :replace(sought) {
+    count = if sought is :subject { @asked.size } else { 1 }
+    expect reply.lines[0] == "Replaced in {count.with_noun("line")}."
+  }
 
-  flags = @draft.judge(clean_copy.lines)
+  expect reply.warnings == clean_copy.warnings
+}
+
+fn Draft.judge_phrasebook(self, page: [Text]) {
+  listed = page.filter(line => line.starts_with("  "))
+  expect listed.map(line => line.lower_ascii()) == @book.listing()
+}
+
+// Checks that the clean copy has the flags that it deserves, and returns whether that's none.
+fn Draft.judge_flags(self, clean_copy: Reply) -> Bool {
+  flags = @judge(clean_copy.lines)
   expect clean_copy.warnings.map(flag => flag.cut(':').0.lower_ascii()).sorted() == flags.sorted()
-  expect shown.warnings == clean_copy.warnings
+  flags.is_empty()
+}
 
-  was_right = replace(edit @is_right, flags.is_empty())
+// Checks that the poem is right whenever the partner says so, or has written it.
+fn Writer.judge_promises(self, step: Step, reply: Reply, was_right: Bool) {
   if reply.lines[0].contains("Both readings hold") { expect @is_right }
   if reply.lines[0].contains("see the flags") { expect not @is_right }
   is_rewritten = step is :mend or (step is :again and not @draft.asked.is_empty())
   if is_rewritten or (step is :say(_, _) and was_right) { expect @is_right }
+}
+
+// Types a step, and checks that the reply reports a change just if there was one.
+fn Writer.type_step(edit self, step: Step) -> Reply {
+  before = @session
+  reply = @session.answer(@draft.typed(step))
+  expect reports_a_change(reply) == (@session != before)
+  reply
+}
+
+// Follows a step in the model, and checks the partner's choices and its reply against that.
+fn Writer.follow(edit self, step: Step, reply: Reply, clean_copy: Reply) {
+  next = @expected(step, clean_copy.lines) else {
+    expect reply.lines.size == 1
+    return
+  }
+
+  if step is :undo { _ = @past.pop() } else { @past.push(@draft) }
+  earlier = replace(edit @draft, next)
+  @draft.judge_choices(step, earlier)
+  @draft.judge_reply(step, earlier, reply, clean_copy)
+}
+
+fn Writer.try_step(edit self, step: Step) {
+  if @draft.is_beyond_the_listener(step) { return }
+
+  shown_before = @session.answer("show")
+  reply = @type_step(step)
+  shown = @session.answer("show")
+  clean_copy = @session.answer("quit")
+  expect_shown_as_copied(shown, clean_copy)
+  if step is :teach(_) | :drop(_) { expect_same_paraphrases(shown, shown_before) }
+
+  @follow(step, reply, clean_copy)
+  @draft.judge_phrasebook(@session.answer("phrases").lines)
+  was_right = replace(edit @is_right, @draft.judge_flags(clean_copy))
+  @judge_promises(step, reply, was_right)
 }
 
 // Each session ends by undoing all that it did, and then trying to undo once more.
