@@ -90,3 +90,18 @@ test "a poem that's still flagged at the end exits with 1" with scenarios {
     )
   })
 }
+
+const readme: [u8] = embed "../README.md"
+
+// The text between two markers in README.md.
+fn in_readme(opening: Str, closing: Str) -> Text {
+  rest = readme.utf8_lossy().cut_text(opening).1 else panic("README.md has its example")
+  rest.cut_text(closing).0
+}
+
+test "the example in README.md runs as it's shown" with scenarios {
+  with_tool(() => {
+    expect run_command("", input: in_readme("out/hedge <<'END'\n", "END\n"))
+      == CommandResult { stdout: in_readme("```text\n", "```") }
+  })
+}

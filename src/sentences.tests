@@ -121,6 +121,14 @@ test "a name is assumed to follow a title" {
   expect is_taken(each("Dr. He's dog barks", "I live on Elm Dr. She parks on my lawn"))
 }
 
+test "some statements that aren't plain are taken, as README.md says" {
+  expect is_taken(each("she is loud, but she is kind", "*is she kind?*", "she sings.Ann weeps"))
+}
+
+test "a name like a common word begins a sentence after an abbreviation, as README.md says" {
+  expect tidy_statement("she went to the U.S. A&E") fails :several_sentences
+}
+
 test "a plain stop ends a sentence, whatever follows it" {
   first = each("she sings", "she has 5", "she owes me $3.50", "she sells on Amazon.com")
   expect not is_taken(
