@@ -33,7 +33,10 @@ pub fn straightened(c: Char) -> Char {
 
 // `teach` does this to every statement, so it copies whole runs and not single characters.
 pub fn without_curls(text: Str) -> Text {
+  if text.is_ascii() { return text }
+
   var straight = "", rest = text
+  straight.reserve(text.size)
   loop {
     (run, from_curl) = unicode.split_prefix_where(rest, c => straightened(c) == c)
     straight.add(run)

@@ -1,7 +1,7 @@
 // The lines that a poem can hold besides the writer's statements. Each has a role, so that the
 // program knows what it does to its neighbors.
 import unicode
-import ./characters { is_apostrophe, is_hyphen, is_space_or_mark }
+import ./characters { is_apostrophe, is_hyphen }
 
 // What a phrase does to the statement that's read after it.
 pub type Role =
@@ -91,7 +91,8 @@ pub fn Phrase.mark(self) -> Str {
 
 // A hyphen or an apostrophe can be inside a word.
 fn parts_words(c: Char) -> Bool {
-  is_space_or_mark(c) and not is_hyphen(c) and not is_apostrophe(c)
+  c.is_space()
+    or (unicode.is_punctuation_or_symbol(c) and not is_hyphen(c) and not is_apostrophe(c))
 }
 
 // The words of a text in lower case, without the punctuation around them.

@@ -36,13 +36,12 @@ const closing = 'E'
 // Folds a text, and marks each place where a match may begin or end, so "Cat's" is "BcatE'BsE".
 // A plain search then finds only whole words, and is quick however many near misses there are.
 fn with_edges_marked(text: Str) -> Text {
-  var marked = "", was_in_word = false, previous = ' ', end = 0
-  for typed in text.chars {
+  var marked = "", was_in_word = false, rest = text.chars
+  while rest.next() is some(typed) {
     c = folded(typed)
-    end += typed.utf8_size()
 
     // The apostrophe of "n't" counts as a letter, so "can" isn't found in "can't".
-    is_apostrophe_of_not = previous == 'n' and c == '\'' and opens_with_t(text[end..])
+    is_apostrophe_of_not = c == '\'' and marked.ends_with("n") and opens_with_t(rest)
     is_in_word = unicode.is_letter(c)
       or unicode.is_digit(c)
       or (was_in_word and is_combining_mark(c))
@@ -50,7 +49,7 @@ fn with_edges_marked(text: Str) -> Text {
     if not is_in_word and not marked.is_empty() { marked.push(closing) }
     if not was_in_word { marked.push(opening) }
     marked.push_char(c)
-    (was_in_word, previous) = (is_in_word, c)
+    was_in_word = is_in_word
   }
 
   marked.push(closing)
@@ -60,9 +59,7 @@ fn with_edges_marked(text: Str) -> Text {
 expect with_edges_marked("Cat’s") == "BcatE'BsE"
 expect with_edges_marked("CAN’T") == "Bcan'tE"
 
-fn opens_with_t(text: Str) -> Bool {
-  text.bytes.decode_char(0) is some((first, _)) and folded(first) == 't'
-}
+fn opens_with_t(take ahead: Chars) -> Bool { ahead.next() is some(c) and folded(c) == 't' }
 
 fn split_after(text: Str, char_count: Int) -> (Str, Str) {
   var end = 0
